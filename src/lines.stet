@@ -1,0 +1,94 @@
+// Splits a file into lines, and each line into its quoted, comma-separated fields.
+import ./faults { Fault }
+
+// If a line is misquoted, its fields are a best guess.
+pub data Line { number: Int, fields: List<Text>, is_misquoted: Bool } where fields.size > 0
+
+table Misquote | message: Str {
+  unquoted     | "isn't in double quotes"
+  unclosed     | "has no closing quote"
+  stray_quote  | "has a quote that isn't doubled, or text after its closing quote"
+}
+
+// `rest` is what follows the field's comma, and is none for the last field of a line.
+data Field { value: Text, misquote: Misquote?, rest: Str? }
+
+// Returns the lines that aren't blank.
+pub fn read(file: [u8], edit faults: List<Fault>) -> List<Line> {
+  text = decode(file, edit faults)
+  check_line_endings(text, edit faults)
+
+  var lines = List<Line>()
+  for index, line in text.lines() {
+    number = index + 1
+    check_characters(line, number, edit faults)
+    if not line.is_blank() { lines.push(split_fields(line, number, edit faults)) }
+  }
+
+  lines
+}
+
+// Only ASCII is allowed, but the rest has to be read too. Latin-1 keeps different bytes different,
+// where replacing them would make different keys match.
+fn decode(file: [u8], edit faults: List<Fault>) -> Text {
+  after_mark = file.strip_prefix([0xEF, 0xBB, 0xBF])
+  if after_mark is not none {
+    faults.push(Fault { line: none, message: "it starts with a byte-order mark" })
+  }
+
+  content = after_mark else file
+  if content.utf8() is some(text) { text } else { Text.from_latin1(content) }
+}
+
+// An editor changes every line ending at once, so this is one fault, and not one for each line.
+fn check_line_endings(text: Str, edit faults: List<Fault>) {
+  lines = text.split_inclusive('\n')
+  first = lines.find_where(line => not line.ends_with("\r\n")) else return
+  count = lines.count(line => not line.ends_with("\r\n"))
+  message = "CR LF is missing from the end of {count.with_noun("line")}, first at line {first + 1}"
+  faults.push(Fault { line: none, message })
+}
+
+fn check_characters(line: Str, number: Int, edit faults: List<Fault>) {
+  // Everything before the first such byte is ASCII, so its index is also its column.
+  index = line.bytes.find_where(byte => byte is not ' '..='~' | '\t') else return
+  problem = if line[index] < 128 { "is a control character" } else { "isn't ASCII" }
+  faults.push(Fault { line: number, message: "character {index + 1} {problem}" })
+}
+
+// Reports only the line's first misquoted field, since the others often follow from it.
+fn split_fields(line: Str, number: Int, edit faults: List<Fault>) -> Line {
+  var fields = List<Text>(), is_misquoted = false, unread = line
+  loop {
+    Field { value, misquote, rest } = read_field(unread)
+    fields.push(value)
+    if misquote is some(problem) and not is_misquoted {
+      is_misquoted = true
+      faults.push(Fault { line: number, message: "field {fields.size} {problem.message}" })
+    }
+
+    unread = rest else return Line { number, fields, is_misquoted }
+  }
+}
+
+// A quote closes a field only before a comma or the end of the line. That way a stray one, as in
+// 6" casing, leaves the later fields in their columns.
+fn read_field(text: Str) -> Field {
+  var unread = text.strip_prefix(`"`) else {
+    (bare, rest) = text.cut(',')
+    return Field { value: bare, misquote: :unquoted, rest }
+  }
+
+  var value = "", misquote: Misquote? = none
+  loop {
+    (before, after) = unread.cut('"')
+    value.add(before)
+    unread = after else return Field { value, misquote: misquote else :unclosed, rest: none }
+    if unread.is_empty() or unread.starts_with(",") {
+      return Field { value, misquote, rest: unread.strip_prefix(",") }
+    }
+
+    value.push('"')
+    if unread.strip_prefix(`"`) is some(later) { unread = later } else { misquote = :stray_quote }
+  }
+}

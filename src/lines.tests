@@ -1,0 +1,68 @@
+fn faults_in(file: [u8]) -> List<Text> {
+  var found = List<Fault>()
+  _ = read(file, edit found)
+  found.map(fault => fault.describe())
+}
+
+fn fields_of(file: [u8]) -> List<Text> {
+  var found = List<Fault>()
+  read(file, edit found)[0].fields
+}
+
+table Piece | text: Str {
+  letter    | "a"
+  comma     | ","
+  quote     | `"`
+  space     | " "
+}
+
+test "quoted fields read back as they were written" (first: List<Piece>, more: List<List<Piece>>) {
+  values = ([first] + more).map(pieces => pieces.map(piece => piece.text).join(""))
+  line = values.map(value => "\"{value.replace(`"`, `""`)}\"").join(",") + "\r\n"
+  expect fields_of(line) == values
+  expect faults_in(line).is_empty()
+}
+
+test "a line with no fault is just what its fields would be written as" (pieces: List<Piece>) {
+  line = "\"{pieces.map(piece => piece.text).join("")}\"\r\n"
+  rewritten = fields_of(line).map(value => "\"{value.replace(`"`, `""`)}\"").join(",") + "\r\n"
+  expect faults_in(line).is_empty() == (rewritten == line)
+}
+
+test "a misquoted line is reported once, and its fields are recovered" {
+  expect faults_in("DATA,BH1\r\n") == ["line 1: field 1 isn't in double quotes"]
+  expect fields_of("DATA,BH1") == ["DATA", "BH1"]
+  expect faults_in("\"DATA\",\r\n") == ["line 1: field 2 isn't in double quotes"]
+  expect faults_in("\"DATA\",\"BH1\r\n") == ["line 1: field 2 has no closing quote"]
+  expect fields_of(`"DATA","BH1`) == ["DATA", "BH1"]
+  expect faults_in(`"DATA","6" casing","x"` + "\r\n")
+    == ["line 1: field 2 has a quote that isn't doubled, or text after its closing quote"]
+  expect fields_of(`"DATA","6" casing","x"`) == ["DATA", `6" casing`, "x"]
+}
+
+test "blank lines are skipped, but counted" {
+  var found = List<Fault>()
+  expect read("\r\n\"a\"\r\n  \r\n\"b\"\r\n", edit found).map(line => line.number) == [2, 4]
+  expect found.is_empty()
+}
+
+test "wrong line endings are one fault" {
+  expect faults_in("\"a\"\r\n\"b\"\n\"c\"")
+    == ["file: CR LF is missing from the end of 2 lines, first at line 2"]
+}
+
+test "a byte-order mark is reported and skipped" {
+  file = concat([[0xEF, 0xBB, 0xBF], "\"GROUP\"\r\n"])
+  expect faults_in(file) == ["file: it starts with a byte-order mark"]
+  expect fields_of(file) == ["GROUP"]
+}
+
+test "only printable ASCII and tabs are allowed" {
+  expect faults_in("\"a\tb\"\r\n").is_empty()
+  expect faults_in("\"20°\"\r\n") == ["line 1: character 4 isn't ASCII"]
+  expect faults_in("\"a\rb\"\r\n") == ["line 1: character 3 is a control character"]
+}
+
+test "bytes that aren't UTF-8 stay different from each other" {
+  expect fields_of(['"', 0xE8, '"', ',', '"', 0xE9, '"']) == ["è", "é"]
+}

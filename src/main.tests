@@ -1,0 +1,21 @@
+// These tests run the real main on a simulated machine.
+import server/scenarios { CommandResult, run_command }
+
+fn with_file(file: [u8], scene: fn()) {
+  scenarios.run(main, autostart: false, files: [("site.ags", file)], scene)
+}
+
+test "a fault is printed with its line, and the exit code is 1" with scenarios {
+  with_file("\"GROUP\",LOCA\r\n", () => {
+    expect run_command("site.ags")
+      == CommandResult { exit_code: 1, stdout: "line 1: field 2 isn't in double quotes\n" }
+  })
+}
+
+test "the exit code is 2 if nothing could be checked" with scenarios {
+  with_file("", () => {
+    expect run_command("x")
+      == CommandResult { exit_code: 2, stderr: "agscheck: \"x\": no such file or folder\n" }
+    expect run_command("").exit_code == 2
+  })
+}
