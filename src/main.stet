@@ -2,6 +2,7 @@
 import cli
 import io
 import ./faults { Fault, in_line_order }
+import ./groups
 import ./lines
 
 // Checks an AGS 4.1 file.
@@ -21,7 +22,7 @@ fn main() -> u8 {
   }
 
   var found = List<Fault>()
-  _ = lines.read(file, edit found)
+  _ = groups.gather(lines.read(file, edit found), edit found)
   report = in_line_order(found).map(fault => "{fault.describe()}\n").join("")
   io.with_stdout(add => add(report)) catch e {
     return io.report(exit_output_lost, "agscheck: the report is incomplete: {e}")

@@ -1,14 +1,15 @@
 // These tests run the real main on a simulated machine.
 import server/scenarios { CommandResult, run_command }
+import ./helpers { ags }
 
 fn with_file(file: [u8], scene: fn()) {
   scenarios.run(main, autostart: false, files: [("site.ags", file)], scene)
 }
 
 test "a fault is printed with its line, and the exit code is 1" with scenarios {
-  with_file("\"GROUP\",LOCA\r\n", () => {
+  with_file(ags("GROUP|LOCA\nHEADING|LOCA_ID\nUNIT|\nTYPE|ID\nDATA|BH1|9.00"), () => {
     expect run_command("site.ags")
-      == CommandResult { exit_code: 1, stdout: "line 1: field 2 isn't in double quotes\n" }
+      == CommandResult { exit_code: 1, stdout: "line 5: the line has 2 values for 1 heading\n" }
   })
 }
 
