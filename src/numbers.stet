@@ -1,0 +1,110 @@
+// Judges numbers by their digits. Nothing here converts one to a float, which would lose its zeros.
+//
+// A plain number is an optional minus sign and digits, with at most one point, which has digits on
+// both sides.
+
+pub type Figures = Int where it >= 1
+
+// The digits on each side of the point. `fraction` is empty if there's no point.
+data Number { whole: [u8], fraction: [u8] }
+
+fn parse(text: [u8]) -> Number? {
+  (whole, fraction) = (text.strip_prefix("-") else text).cut('.')
+  if not all_digits(whole) { return none }
+  digits = fraction else return Number { whole, fraction: [] }
+  if all_digits(digits) { Number { whole, fraction: digits } } else { none }
+}
+
+fn all_digits(text: [u8]) -> Bool { not text.is_empty() and text.all(byte => byte.is_digit()) }
+
+pub fn has_decimal_places(text: [u8], places: Size) -> Bool {
+  spec body = without_sign(text)
+  claim if places == 0 { result == is_digits(body) }
+  claim if places > 0 { result == has_point_at(body, body.size - places - 1) }
+
+  parse(text) is some(number) and number.fraction.size == places
+}
+
+// Leading zeros never count, and trailing zeros after a point always do. Those that end a whole
+// number may only be holding its place, so they count if they're needed. Zero always passes.
+pub fn has_significant_figures(text: [u8], figures: Figures) -> Bool {
+  spec body = without_sign(text)
+  claim if is_digits(body) { result == shows_figures(body, figures, may_pad: true) }
+  claim every point in 0..body.size {
+    if has_point_at(body, point) {
+      result == shows_figures(body[..point] + body[point + 1..], figures, may_pad: false)
+    }
+  }
+
+  // What isn't a number never passes.
+  claim if result {
+    is_digits(body) or any point in 0..body.size { has_point_at(body, point) }
+  }
+
+  number = parse(text) else return false
+  digits = concat([number.whole, number.fraction])
+  digits_have_figures(digits, figures, may_pad: number.fraction.is_empty())
+}
+
+fn digits_have_figures(digits: [u8], figures: Figures, may_pad: Bool) -> Bool {
+  claim result == shows_figures(digits, figures, may_pad)
+
+  first = digits.find_where(digit => digit != '0') else return true
+  if digits.size - first < figures { return false }
+  extra = digits[first + figures..]
+  extra.is_empty() or may_pad and extra.all(digit => digit == '0')
+}
+
+// As in 1.25E-3, which has two places. The one digit before the point is 0 only in zero itself.
+pub fn is_scientific(text: [u8], places: Size) -> Bool {
+  (mantissa, some(exponent)) = text.cut_in(exponent_letters) else return false
+  number = parse(mantissa) else return false
+  is_exponent(exponent)
+    and number.fraction.size == places
+    and number.whole.size == 1
+    and (number.whole[0] != '0' or number.fraction.all(digit => digit == '0'))
+}
+
+// A plain number of any precision, with or without an exponent.
+pub fn is_number(text: [u8]) -> Bool {
+  (mantissa, exponent) = text.cut_in(exponent_letters)
+  if exponent is some(power) and not is_exponent(power) { return false }
+  parse(mantissa) is not none
+}
+
+const exponent_letters = ascii_set("Ee")
+
+fn is_exponent(text: [u8]) -> Bool {
+  all_digits(text.strip_prefix("-") else text.strip_prefix("+") else text)
+}
+
+// The terms that the claims use. They share no code with the functions above.
+
+spec fn without_sign(text: [u8]) -> [u8] {
+  if text.size > 0 and text[0] == '-' { text[1..] } else { text }
+}
+
+spec fn is_digits(text: [u8]) -> Bool {
+  text.size > 0 and every byte in text { '0' <= byte <= '9' }
+}
+
+spec fn has_point_at(text: [u8], point: Int) -> Bool {
+  0 <= point < text.size
+    and text[point] == '.'
+    and is_digits(text[..point])
+    and is_digits(text[point + 1..])
+}
+
+spec fn shows_figures(digits: [u8], figures: Int, may_pad: Bool) -> Bool {
+  (every digit in digits { digit == '0' })
+    or any first in 0..digits.size { has_figures_at(digits, first, figures, may_pad) }
+}
+
+// A run of `figures` digits starts at `first` with a digit other than 0. Only zeros come before it,
+// and nothing comes after it, unless zeros may pad it.
+spec fn has_figures_at(digits: [u8], first: Int, figures: Int, may_pad: Bool) -> Bool {
+  0 <= first < first + figures <= digits.size
+    and digits[first] != '0'
+    and (may_pad or first + figures == digits.size)
+    and every index in 0..digits.size { first <= index < first + figures or digits[index] == '0' }
+}
