@@ -1,0 +1,78 @@
+// Dates, times and angles. The form of a date or a time is given by its column's unit.
+import time
+
+// The unit is all or part of yyyy-mm-ddThh:mm:ss.sssZ(+hh:mm), as ISO 8601 has it.
+pub fn is_date_time(text: Str, unit: Str) -> Bool {
+  if unit.starts_with("hh") { return is_zoned_time(text, unit) }
+  (date_unit, some(time_unit)) = unit.cut('T') else return is_date(text, unit)
+  (date, some(clock)) = text.cut('T') else return false
+  date_unit == "yyyy-mm-dd" and is_date(date, date_unit) and is_zoned_time(clock, time_unit)
+}
+
+// The first part has two digits or more, and no limit, since a test may run for days.
+pub fn is_elapsed_time(text: Str, unit: Str) -> Bool {
+  (first, some(rest)) = text.cut(':') else return false
+  first.size >= 2 and is_digits(first) and match unit {
+    "hh:mm" | "mm:ss" => is_below(rest, 60)
+    "hh:mm:ss" =>
+      rest.cut(':') is (minutes, some(seconds)) and is_below(minutes, 60) and is_below(seconds, 60)
+    else => false
+  }
+}
+
+// Degrees, minutes and seconds, as in -51:28:52.498.
+pub fn is_angle(text: Str) -> Bool {
+  [degrees, minutes, seconds] = text.trim_prefix("-").split(':').list() else return false
+  (whole, fraction) = seconds.cut('.')
+  if fraction is some(digits) and not is_digits(digits) { return false }
+  is_digits(degrees) and is_below(minutes, 60) and is_below(whole, 60)
+}
+
+fn is_date(text: Str, unit: Str) -> Bool {
+  day = match unit {
+    "yyyy" => "{text}-01-01"
+    "yyyy-mm" => "{text}-01"
+    "yyyy-mm-dd" => "{text}"
+    else => return false
+  }
+
+  time.Date.read(day) is not none
+}
+
+const signs = ascii_set("+-")
+
+// A unit with a zone takes Z for UTC, or an offset such as +01:00.
+fn is_zoned_time(text: Str, unit: Str) -> Bool {
+  clock_unit = unit.strip_suffix("Z(+hh:mm)")
+    else unit.strip_suffix("+hh:mm")
+    else unit.strip_suffix("Z")
+    else return is_time_of_day(text, unit)
+  if text.strip_suffix("Z") is some(clock) { return is_time_of_day(clock, clock_unit) }
+  (clock, some(offset)) = text.cut_in(signs) else return false
+  is_time_of_day(clock, clock_unit) and is_time_of_day(offset, "hh:mm")
+}
+
+fn is_time_of_day(text: Str, unit: Str) -> Bool {
+  (clock_unit, fraction_unit) = unit.cut('.')
+  (clock, fraction) = text.cut('.')
+  fraction_fits = match (fraction_unit, fraction) {
+    (none, none) => true
+    (some(letters), some(digits)) =>
+      clock_unit == "hh:mm:ss" and is_digits(digits) and letters == "s".repeat(digits.size)
+    else => false
+  }
+
+  clock_unit.starts_with("hh")
+    and is_elapsed_time(clock, clock_unit)
+    and is_below(clock.cut(':').0, 24)
+    and fraction_fits
+}
+
+fn is_digits(text: Str) -> Bool {
+  not text.is_empty() and text.bytes.all(byte => byte.is_digit())
+}
+
+// Exactly two digits, whose value is below the limit.
+fn is_below(text: Str, limit: Int) -> Bool {
+  text.size == 2 and text.parse_digits(10) is some(value) and value < limit
+}

@@ -1,0 +1,40 @@
+test "a date has to exist" {
+  expect is_date_time(each("2024-02-29", "2000-02-29", "2026-12-31"), "yyyy-mm-dd")
+  expect not is_date_time(
+    each("2026-02-29", "1900-02-29", "2026-04-31", "2026-13-01"),
+    "yyyy-mm-dd",
+  )
+}
+
+test "a date has the form of its unit" {
+  expect is_date_time("2026", "yyyy") and is_date_time("2026-03", "yyyy-mm")
+  expect not is_date_time(each("2026-3-05", "26-03-05", "20260305", "2026-03"), "yyyy-mm-dd")
+  expect not is_date_time("2026-03-05T09:30", "yyyy-mm-dd")
+  expect not is_date_time("2026-03-05", each("yyyy", "yyyy-mm", "yyyy-mm-ddThh:mm", ""))
+  expect not is_date_time("05/03/2026", "dd/mm/yyyy")
+}
+
+test "a time of day" {
+  expect is_date_time("23:59", "hh:mm")
+  expect is_date_time("2026-03-05T09:30:15", "yyyy-mm-ddThh:mm:ss")
+  expect is_date_time("2026-03-05T09:30:15.250", "yyyy-mm-ddThh:mm:ss.sss")
+  expect not is_date_time(each("24:00", "09:60", "9:30", "009:30", "09:30:00", "09:30Z"), "hh:mm")
+  expect not is_date_time(each("09:30:15", "09:30:15.25"), "hh:mm:ss.sss")
+}
+
+test "a time with a zone" {
+  unit = "yyyy-mm-ddThh:mmZ(+hh:mm)"
+  expect is_date_time("2026-03-05T09:30" + each("Z", "+01:00", "-05:30"), unit)
+  expect not is_date_time("2026-03-05T09:30" + each("", "+1", "+25:00"), unit)
+}
+
+test "an elapsed time may pass a day" {
+  expect is_elapsed_time("120:30:00", "hh:mm:ss") and is_elapsed_time("75:59", "mm:ss")
+  expect not is_elapsed_time(each("01:60:00", "01:00:60", "01:00", "1:00:00"), "hh:mm:ss")
+  expect not is_elapsed_time("01:00", "min")
+}
+
+test "an angle" {
+  expect is_angle(each("51:28:52.498", "-0:07:39", "179:59:59"))
+  expect not is_angle(each("51:60:00", "51:28:60", "51:28", "51.48", "51:28:52.", "--1:00:00"))
+}
