@@ -1,8 +1,10 @@
 // Gathers lines into groups, and checks that each has its header and rows of the right width.
+import ./data_types { DataType }
 import ./faults { Fault }
 import ./lines { Line }
 
-pub data Column { heading: Text, unit: Text }
+// `data_type` is none only if the header has a fault.
+pub data Column { heading: Text, unit: Text, data_type: DataType? }
 
 // `line` is where the group starts. `lines` has that one, and each HEADING, UNIT and TYPE line.
 pub data Header { line: Int, lines: List<Int>, columns: List<Column> }
@@ -159,20 +161,38 @@ fn read_header(block: [Line], edit faults: List<Fault>) -> Header {
   headings = first_line(block, :headings) else return Header { line: start, lines, columns: [] }
   check_headings(headings, edit faults)
 
-  // Units that don't line up with the headings could belong to any column, so none is used.
-  units = first_line(block, :units)
+  units = line_under(headings, block, :units)
+  types = line_under(headings, block, :types)
   var columns = List<Column>()
   for index in 1..headings.fields.size {
-    unit = field_under(headings, index, units) else ""
-    columns.push(Column { heading: headings.fields[index], unit })
+    heading = headings.fields[index]
+    unit = if units is some(line) { line.fields[index] } else { "" }
+    data_type = if types is some(line) {
+      read_type(line, index, heading, edit faults)
+    } else {
+      none
+    }
+
+    columns.push(Column { heading, unit, data_type })
   }
 
   Header { line: start, lines, columns }
 }
 
-fn field_under(headings: Line, index: Int, line: read Line?) -> Text? {
-  fields = (try line).fields
-  if fields.size == headings.fields.size { fields[index] } else { none }
+// Units or types that don't line up with the headings could belong to any column, so none is used.
+fn line_under(headings: Line, block: [Line], wanted: Descriptor) -> read Line? {
+  line = try first_line(block, wanted)
+  if line.fields.size == headings.fields.size { line } else { none }
+}
+
+fn read_type(types: Line, index: Int, heading: Str, edit faults: List<Fault>) -> DataType? {
+  code = types.fields[index]
+  data_type = DataType.parse(code)
+  if data_type is none {
+    faults.push(Fault { line: types.number, message: "{heading} has the unknown type \"{code}\"" })
+  }
+
+  data_type
 }
 
 fn check_headings(line: Line, edit faults: List<Fault>) {

@@ -1,9 +1,7 @@
 // The agscheck command. Only this module reads files or prints.
 import cli
 import io
-import ./faults { Fault, in_line_order }
-import ./groups
-import ./lines
+import ./validation
 
 // Checks an AGS 4.1 file.
 data Options { file: cli.File }
@@ -21,12 +19,11 @@ fn main() -> u8 {
     return io.report(exit_not_checked, "agscheck: {e}")
   }
 
-  var found = List<Fault>()
-  _ = groups.gather(lines.read(file, edit found), edit found)
-  report = in_line_order(found).map(fault => "{fault.describe()}\n").join("")
+  checked = validation.validate(file)
+  report = checked.faults.map(fault => "{fault.describe()}\n").join("")
   io.with_stdout(add => add(report)) catch e {
     return io.report(exit_output_lost, "agscheck: the report is incomplete: {e}")
   }
 
-  if found.is_empty() { exit_clean } else { exit_faults }
+  if checked.faults.is_empty() { exit_clean } else { exit_faults }
 }
