@@ -12,6 +12,20 @@ pub data Header { line: Int, lines: List<Int>, columns: List<Column> }
 // A damaged row may have more or fewer values than its header has columns.
 pub data Row { line: Int, header: Frozen<Header>, values: List<Text> }
 
+// Returns none if the header has no such heading, or the row ends before it.
+pub fn Row.value(self, heading: Str) -> Str? {
+  claim every i, column in @header.columns {
+    if column.heading == heading and every j in 0..i { @header.columns[j].heading != heading } {
+      if i < @values.size { result == @values[i] } else { result is none }
+    }
+  }
+
+  claim if every column in @header.columns { column.heading != heading } { result is none }
+
+  index = try @header.columns.find_where(column => column.heading == heading)
+  try @values.get(index)
+}
+
 // A group has several headers only if the file repeats it, which is a fault.
 pub data Group { headers: List<Frozen<Header>> = [], rows: List<Row> = [] }
 

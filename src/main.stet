@@ -1,28 +1,44 @@
 // The agscheck command. Only this module reads files or prints.
 import cli
 import io
-import ./validation
+import system
+import ./dictionary { Mistake }
+import ./validation { Checked }
 
 // Checks an AGS 4.1 file.
-data Options { file: cli.File }
+data Options {
+  file: cli.File,
+  dictionary: cli.File,  // names each group's parent and key
+}
 
-Options is cli.Cli { file as "FILE" }
+Options is cli.Cli { file as "FILE", dictionary as "-d --dictionary" }
 
 const exit_clean: u8 = 0
 const exit_faults: u8 = 1
 const exit_not_checked: u8 = 2
 const exit_output_lost: u8 = 3
 
+fn check_file(options: Options) -> Checked {
+  rules = dictionary.parse(io.read_text(options.dictionary.path()))
+  validation.validate(io.read(options.file.path()), rules)
+}
+
+fn report_error(exit_code: u8, message: Str) -> u8 {
+  io.report(exit_code, "agscheck: {system.unquoted_line(message)}")
+}
+
 fn main() -> u8 {
   options = cli.read<Options>("agscheck") catch e { return cli.report(e) }
-  file = io.read(options.file.path()) catch e {
-    return io.report(exit_not_checked, "agscheck: {e}")
+  checked = check_file(options) catch e {
+    return report_error(exit_not_checked, match e {
+      Mistake(mistake) => "{options.dictionary.text()}, line {mistake.line}: {mistake.message}"
+      io.Error(error) => "{error}"
+    })
   }
 
-  checked = validation.validate(file)
   report = checked.faults.map(fault => "{fault.describe()}\n").join("")
   io.with_stdout(add => add(report)) catch e {
-    return io.report(exit_output_lost, "agscheck: the report is incomplete: {e}")
+    return report_error(exit_output_lost, "the report is incomplete: {e}")
   }
 
   if checked.faults.is_empty() { exit_clean } else { exit_faults }

@@ -1,17 +1,20 @@
 // Runs every check on a file.
+import ./dictionary { Dictionary }
 import ./faults { Fault, in_line_order }
 import ./groups { Groups, Row }
 import ./lines
+import ./relations
 
 pub data Checked { groups: Groups, faults: List<Fault> }
 
-pub fn validate(file: [u8]) -> Checked {
+pub fn validate(file: [u8], dictionary: Dictionary) -> Checked {
   var found = List<Fault>()
   gathered = groups.gather(lines.read(file, edit found), edit found)
   for _, group in gathered {
     for row in group.rows { check_values(row, edit found) }
   }
 
+  relations.check_all(gathered, dictionary, edit found)
   Checked { groups: gathered, faults: in_line_order(found) }
 }
 

@@ -1,7 +1,9 @@
+import ./dictionary as dictionaries
 import ./helpers { ags }
 
 fn faults_in(shorthand: Str) -> List<Text> {
-  validate(ags(shorthand)).faults.map(fault => fault.describe())
+  rules = dictionaries.parse("group LOCA\nkey LOCA_ID")
+  validate(ags(shorthand), rules).faults.map(fault => fault.describe())
 }
 
 const loca = "GROUP|LOCA\nHEADING|LOCA_ID|LOCA_FDEP|LOCA_GL\nUNIT||m|m\nTYPE|ID|2DP|3SF\n"

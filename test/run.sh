@@ -18,11 +18,12 @@ expect_text() {
   grep -qF -- "$2" "$1" || { echo "expected '$2' in $1, but got: $(cat "$1")"; exit 1; }
 }
 
+printf 'group LOCA\nkey LOCA_ID\n' > dictionary
 printf '"GROUP",LOCA\r\n' > faulty.ags
-expect_exit 1 "$PROGRAM" faulty.ags
+expect_exit 1 "$PROGRAM" -d dictionary faulty.ags
 expect_text out "line 1: field 2 isn't in double quotes"
 
-expect_exit 2 "$PROGRAM" missing
+expect_exit 2 "$PROGRAM" -d dictionary missing
 expect_text err 'no such file or folder'
 
 expect_exit 0 "$PROGRAM" --help

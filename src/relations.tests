@@ -1,0 +1,78 @@
+import ./dictionary as dictionaries
+import ./helpers { ags }
+import ./validation
+
+const dictionary_text = """
+  group LOCA
+    key LOCA_ID
+  group SAMP
+    parent LOCA
+    key LOCA_ID SAMP_REF
+  """
+
+// The header of a group of text columns, which takes four lines.
+fn header(name: Str, headings: Str) -> Text {
+  width = headings.count("|") + 1
+  "GROUP|{name}\nHEADING|{headings}\nUNIT{"|".repeat(width)}\nTYPE{"|X".repeat(width)}\n"
+}
+
+fn faults_in(shorthand: Str) -> List<Text> {
+  checked = validation.validate(ags(shorthand), dictionaries.parse(dictionary_text))
+  checked.faults.map(fault => fault.describe())
+}
+
+// These rows start at line 5.
+fn faults_in_samples(rows: Str) -> List<Text> {
+  boreholes = header("LOCA", "LOCA_ID") + "DATA|BH\nDATA|BH1\nDATA|BH2"
+  faults_in(header("SAMP", "LOCA_ID|SAMP_REF|SAMP_REM") + rows + "\n" + boreholes)
+}
+
+test "every row with the same key is reported, whatever its other fields" {
+  expect faults_in_samples("DATA|BH1|1|a\nDATA|BH1|2|a\nDATA|BH1|1|b\nDATA|BH1|1|c") == [
+    `line 5: duplicate of line 8: both have LOCA_ID "BH1", SAMP_REF "1"`,
+    `line 7: duplicate of line 5: both have LOCA_ID "BH1", SAMP_REF "1"`,
+    `line 8: duplicate of line 5: both have LOCA_ID "BH1", SAMP_REF "1"`,
+  ]
+}
+
+test "rows that share only part of a key aren't duplicates" {
+  expect faults_in_samples("DATA|BH1|1|\nDATA|BH2|1|\nDATA|BH1|2|\nDATA|BH1||").is_empty()
+}
+
+test "key fields don't run together" {
+  expect faults_in_samples("DATA|BH1|1|\nDATA|BH|11|").is_empty()
+}
+
+test "key fields are compared as written" {
+  expect faults_in_samples("DATA|BH1|1.0|\nDATA|BH1|1.00|\nDATA|BH1|a|\nDATA|BH1|A|").is_empty()
+}
+
+test "empty key fields match each other, but missing ones don't" {
+  expect faults_in_samples("DATA|BH1||a\nDATA|BH1||b").count(fault => fault.contains("duplicate"))
+    == 2
+  expect faults_in_samples("DATA|BH1\nDATA|BH1") == [
+    "line 5: the line has 1 value for 3 headings",
+    "line 6: the line has 1 value for 3 headings",
+  ]
+}
+
+test "a duplicate is found across a repeated group whose columns have moved" {
+  first = header("LOCA", "LOCA_ID|LOCA_REM") + "DATA|BH1|a\n"
+  second = header("LOCA", "LOCA_REM|LOCA_ID") + "DATA|b|BH1\n"
+  expect faults_in(first + second) == [
+    `line 5: duplicate of line 10: both have LOCA_ID "BH1"`,
+    "line 6: group LOCA is repeated from line 1",
+    `line 10: duplicate of line 5: both have LOCA_ID "BH1"`,
+  ]
+}
+
+test "a missing key heading is a fault, and the rest of the key makes no duplicates" {
+  samples = header("SAMP", "LOCA_ID") + "DATA|BH1\nDATA|BH1\n"
+  expect faults_in(samples + header("LOCA", "LOCA_ID") + "DATA|BH1")
+    == ["line 1: the group has no heading SAMP_REF, which is part of its key"]
+}
+
+test "a group that isn't in the dictionary is a fault" {
+  expect faults_in(header("GEOI", "LOCA_ID") + "DATA|BH1")
+    == ["line 1: GEOI isn't in the dictionary, so its rows aren't matched or summarized"]
+}
