@@ -32,6 +32,12 @@ pub data Group { headers: List<Frozen<Header>> = [], rows: List<Row> = [] }
 // Rows that have no GROUP line above them are kept under an empty name.
 pub type Groups = Map<Text, Group>
 
+pub fn rows_of(groups: Groups, name: Str) -> [Row] {
+  from groups
+
+  if groups.get(name) is some(group) { group.rows } else { [] }
+}
+
 // These are in the order that a group must have them.
 table Descriptor | word: Str {
   group          | "GROUP"

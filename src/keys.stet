@@ -42,6 +42,17 @@ pub fn find_duplicates(rows: [Row], headings: [Text]) -> List<Size?> {
   })
 }
 
+// Returns, for each child, whether any one parent matches it under all of these headings.
+pub fn find_parents(children: [Row], parents: [Row], headings: [Text]) -> List<Bool> {
+  claim result.size == children.size
+  claim every i, child in children {
+    result[i] == any parent in parents { rows_match(child, parent, headings) }
+  }
+
+  spans = index_keys(parents.map(parent => key_of(parent, headings)))
+  children.map(child => key_of(child, headings) is some(key) and spans.has(key))
+}
+
 // The first and last positions at which a key is found.
 data Span { first: Size, last: Size }
 

@@ -1,7 +1,7 @@
 // The checks that need the dictionary. They run once the whole file has been read.
 import ./dictionary { Dictionary }
 import ./faults { Fault }
-import ./groups { Group, Groups, Row }
+import ./groups { Group, Groups, Row, rows_of }
 import ./keys { rows_match }
 
 pub fn check_all(groups: Groups, dictionary: Dictionary, edit faults: List<Fault>) {
@@ -15,6 +15,12 @@ pub fn check_all(groups: Groups, dictionary: Dictionary, edit faults: List<Fault
 
     check_has_headings(group, entry.key, "its key", edit faults)
     faults.append(duplicate_faults(group.rows, entry.key))
+    if entry.parent is some(parent) {
+      link = dictionary.entries[parent].key
+      others = link.filter(heading => not entry.key.has(heading))
+      check_has_headings(group, others, "its parent's key", edit faults)
+      faults.append(orphan_faults(group.rows, rows_of(groups, parent), parent, link))
+    }
   }
 }
 
@@ -50,6 +56,28 @@ fn duplicate_faults(rows: [Row], key: [Text]) -> List<Fault> {
   faults
 }
 
+// `key` is the parent's. A child that lacks one of those fields has a fault for that instead.
+fn orphan_faults(children: [Row], parents: [Row], parent_name: Str, key: [Text]) -> List<Fault> {
+  // Every orphan is reported, and nothing else is.
+  claim every child in children {
+    if is_orphan(child, parents, key) { has_fault_at(result, child.line) }
+  }
+
+  claim every fault in result {
+    any child in children { fault.line == child.line and is_orphan(child, parents, key) }
+  }
+
+  var faults = List<Fault>()
+  for index, has_parent in keys.find_parents(children, parents, key) {
+    child = children[index]
+    if has_parent or keys.key_of(child, key) is none { continue }
+    message = "no parent: no {parent_name} row has {describe_key(child, key)}"
+    faults.push(Fault { line: child.line, message })
+  }
+
+  faults
+}
+
 fn describe_key(row: Row, headings: [Text]) -> Text {
   headings.filter_map(heading => "{heading} \"{try row.value(heading)}\"").join(", ")
 }
@@ -57,6 +85,11 @@ fn describe_key(row: Row, headings: [Text]) -> Text {
 spec fn is_duplicate(rows: [Row], index: Int, key: [Text]) -> Bool {
   0 <= index < rows.size
     and any other, row in rows { other != index and rows_match(rows[index], row, key) }
+}
+
+spec fn is_orphan(child: Row, parents: [Row], key: [Text]) -> Bool {
+  (every heading in key { child.value(heading) is not none })
+    and every parent in parents { not rows_match(child, parent, key) }
 }
 
 spec fn has_fault_at(faults: [Fault], line: Int) -> Bool {

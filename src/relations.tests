@@ -8,6 +8,9 @@ const dictionary_text = """
   group SAMP
     parent LOCA
     key LOCA_ID SAMP_REF
+  group LNMC
+    parent SAMP
+    key SPEC_REF
   """
 
 // The header of a group of text columns, which takes four lines.
@@ -23,8 +26,8 @@ fn faults_in(shorthand: Str) -> List<Text> {
 
 // These rows start at line 5.
 fn faults_in_samples(rows: Str) -> List<Text> {
-  boreholes = header("LOCA", "LOCA_ID") + "DATA|BH\nDATA|BH1\nDATA|BH2"
-  faults_in(header("SAMP", "LOCA_ID|SAMP_REF|SAMP_REM") + rows + "\n" + boreholes)
+  parents = header("LOCA", "LOCA_ID") + "DATA|BH\nDATA|BH1\nDATA|BH2"
+  faults_in(header("SAMP", "LOCA_ID|SAMP_REF|SAMP_REM") + rows + "\n" + parents)
 }
 
 test "every row with the same key is reported, whatever its other fields" {
@@ -67,12 +70,48 @@ test "a duplicate is found across a repeated group whose columns have moved" {
 }
 
 test "a missing key heading is a fault, and the rest of the key makes no duplicates" {
-  samples = header("SAMP", "LOCA_ID") + "DATA|BH1\nDATA|BH1\n"
-  expect faults_in(samples + header("LOCA", "LOCA_ID") + "DATA|BH1")
+  without_reference = header("SAMP", "LOCA_ID") + "DATA|BH1\nDATA|BH1\n"
+  expect faults_in(without_reference + header("LOCA", "LOCA_ID") + "DATA|BH1")
     == ["line 1: the group has no heading SAMP_REF, which is part of its key"]
 }
 
 test "a group that isn't in the dictionary is a fault" {
   expect faults_in(header("GEOI", "LOCA_ID") + "DATA|BH1")
     == ["line 1: GEOI isn't in the dictionary, so its rows aren't matched or summarized"]
+}
+
+const boreholes = header("LOCA", "LOCA_ID") + "DATA|BH1\nDATA|BH2\n"
+const samples = header("SAMP", "LOCA_ID|SAMP_REF") + "DATA|BH1|1\nDATA|BH2|2\nDATA|BH2|\n"
+
+// These rows start at line 5. The columns aren't in the order that the parent has them.
+fn faults_in_specimens(rows: Str) -> List<Text> {
+  faults_in(header("LNMC", "SPEC_REF|SAMP_REF|LOCA_ID") + rows + "\n" + samples + boreholes)
+}
+
+test "a parent may come before or after its child" {
+  expect faults_in(each(boreholes + samples, samples + boreholes)).is_empty()
+}
+
+test "one parent has to match on its whole key" {
+  expect faults_in_specimens("DATA|a|1|BH1\nDATA|b|2|BH1")
+    == [`line 6: no parent: no SAMP row has LOCA_ID "BH1", SAMP_REF "2"`]
+}
+
+test "an empty field matches only an empty one in the parent" {
+  expect faults_in_specimens("DATA|a||BH2\nDATA|b||BH1")
+    == [`line 6: no parent: no SAMP row has LOCA_ID "BH1", SAMP_REF ""`]
+}
+
+test "without the parent's group, every row is an orphan" {
+  expect faults_in(samples).count(fault => fault.contains("no parent")) == 3
+}
+
+test "a parent with a fault of its own is still a parent" {
+  expect faults_in(boreholes.replace("BH2", "BH2|extra") + samples)
+    == ["line 6: the line has 2 values for 1 heading"]
+}
+
+test "a child needs every heading of its parent's key" {
+  expect faults_in(header("LNMC", "SPEC_REF|LOCA_ID") + "DATA|a|BH1\n" + samples + boreholes)
+    == ["line 1: the group has no heading SAMP_REF, which is part of its parent's key"]
 }
