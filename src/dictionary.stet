@@ -3,15 +3,32 @@
 //     group GEOL
 //       parent LOCA
 //       key LOCA_ID GEOL_TOP GEOL_BASE
+//       title Soil layers
+//       show GEOL_TOP Top
+//       show GEOL_DESC Description
 import ./groups { is_group_name, is_heading_name }
 
-// `line` is that of the entry's `group` setting.
-pub data Entry { line: Int, parent: Text? = none, key: List<Text> = [] }
+// The group that has a row for each borehole, in every AGS 4 file.
+pub const borehole_group = "LOCA"
 
-// Every entry has a key, and a parent that's in the dictionary if it has one.
+pub data SummaryColumn { heading: Text, label: Text }
+
+pub data Entry {
+  line: Int,  // where its `group` setting is
+  parent: Text? = none,
+  key: List<Text> = [],
+  title: Text? = none,
+  shown: List<SummaryColumn> = [],
+}
+
+// It has an entry for the boreholes and for each parent, and every entry has a key.
 pub type Dictionary { pub readonly entries: Map<Text, Entry> }
 
-pub data Mistake { line: Int, message: Text }
+pub data Mistake { line: Int?, message: Text }
+
+pub fn Mistake.describe(self) -> Text {
+  if @line is some(line) { "line {line}: {@message}" } else { @message }
+}
 
 pub fn parse(text: Str) -> Dictionary {
   var entries = Map<Text, Entry>()
@@ -30,7 +47,12 @@ pub fn parse(text: Str) -> Dictionary {
     }
   }
 
+  if not entries.has(borehole_group) {
+    fail Mistake { line: none, message: "there's no group {borehole_group}, for the boreholes" }
+  }
+
   for name, entry in entries { check_entry(entries, name, entry) }
+  for name, entry in entries { check_summary(entries, name, entry) }
   Dictionary { entries }
 }
 
@@ -38,8 +60,13 @@ fn Entry.set(edit self, setting: Str, words: [Str], line: Int) {
   match setting {
     "parent" if @parent is none => @parent = group_name(words, line)
     "key" if @key.is_empty() => @key = key_fields(words, line)
-    "parent" | "key" => fail Mistake { line, message: "the group already has a {setting}" }
-    else => fail Mistake { line, message: "`{setting}` isn't group, parent or key" }
+    "title" if @title is none => @title = title_of(words, line)
+    "show" => @shown.push(summary_column(words, line))
+    "parent" | "key" | "title" => fail Mistake {
+      line,
+      message: "the group already has a {setting}",
+    }
+    else => fail Mistake { line, message: "`{setting}` isn't group, parent, key, title or show" }
   }
 }
 
@@ -61,6 +88,17 @@ fn key_fields(words: [Str], line: Int) -> List<Text> {
   key = words.map(word => heading_name(word, line))
   if Set.of(key).size < key.size { fail Mistake { line, message: "the key repeats a heading" } }
   key
+}
+
+fn title_of(words: [Str], line: Int) -> Text {
+  if words.is_empty() { fail Mistake { line, message: "expected a title" } }
+  words.join(" ")
+}
+
+fn summary_column(words: [Str], line: Int) -> SummaryColumn {
+  first = words.first() else fail Mistake { line, message: "expected a heading to show" }
+  heading = heading_name(first, line)
+  SummaryColumn { heading, label: if words.size > 1 { words[1..].join(" ") } else { heading } }
 }
 
 fn check_entry(entries: Map<Text, Entry>, name: Str, entry: Entry) {
@@ -85,4 +123,23 @@ fn is_own_ancestor(entries: Map<Text, Entry>, name: Str) -> Bool {
   }
 
   false
+}
+
+// The summary places a row by the borehole's key fields, so the link to its parent has to check
+// them.
+fn check_summary(entries: Map<Text, Entry>, name: Str, entry: Entry) {
+  if name == borehole_group { return }
+  line = entry.line
+  if entry.shown.is_empty() {
+    if entry.title is none { return }
+    fail Mistake { line, message: "{name} has a title, but shows no columns" }
+  }
+
+  needed = entries[borehole_group].key
+  if entry.parent is some(parent) and needed.all(heading => entries[parent].key.has(heading)) {
+    return
+  }
+
+  message = "to be shown under a borehole, {name} needs a parent whose key has {needed.join(" ")}"
+  fail Mistake { line, message }
 }

@@ -1,7 +1,7 @@
 const loca = "group LOCA\n  key LOCA_ID\n"
 
 fn mistake_in(text: Str) -> Text {
-  _ = parse(text) catch mistake { return "{mistake.line}: {mistake.message}" }
+  _ = parse(text) catch mistake { return mistake.describe() }
   "none"
 }
 
@@ -17,27 +17,53 @@ test "comments, tabs, CR LF and a byte-order mark are allowed" {
 }
 
 test "a malformed line is refused" {
-  expect mistake_in("key LOCA_ID") == "1: expected `group` and a name"
+  expect mistake_in("key LOCA_ID") == "line 1: expected `group` and a name"
   expect mistake_in(each("group", "group loca", "group LOCA GEOL"))
-    == "1: expected one group name, of 1 to 4 capital letters or digits"
-  expect mistake_in("group LOCA\nkey") == "2: expected the headings of the key"
+    == "line 1: expected one group name, of 1 to 4 capital letters or digits"
+  expect mistake_in("group LOCA\nkey") == "line 2: expected the headings of the key"
   expect mistake_in("group LOCA\nkey A, B")
-    == "2: `A,` isn't 1 to 9 capital letters, digits or underscores"
-  expect mistake_in(loca + "keys A").starts_with("3: `keys` isn't group, ")
+    == "line 2: `A,` isn't 1 to 9 capital letters, digits or underscores"
+  expect mistake_in(loca + "keys A") == "line 3: `keys` isn't group, parent, key, title or show"
+  expect mistake_in(loca + "title") == "line 3: expected a title"
+  expect mistake_in(loca + "show") == "line 3: expected a heading to show"
 }
 
 test "nothing may be given twice" {
-  expect mistake_in(loca + loca) == "3: group LOCA is repeated"
-  expect mistake_in(loca + "key LOCA_GL") == "3: the group already has a key"
-  expect mistake_in(loca + "parent A\nparent B") == "4: the group already has a parent"
-  expect mistake_in("group LOCA\nkey A A") == "2: the key repeats a heading"
+  expect mistake_in(loca + loca) == "line 3: group LOCA is repeated"
+  expect mistake_in(loca + "key LOCA_GL") == "line 3: the group already has a key"
+  expect mistake_in(loca + "parent A\nparent B") == "line 4: the group already has a parent"
+  expect mistake_in(loca + "title A\ntitle B") == "line 4: the group already has a title"
+  expect mistake_in("group LOCA\nkey A A") == "line 2: the key repeats a heading"
 }
 
-test "every group needs a key" { expect mistake_in("group LOCA") == "1: LOCA has no key" }
+test "every group needs a key" { expect mistake_in("group LOCA") == "line 1: LOCA has no key" }
 
 test "a parent has to be another group that leads to no cycle" {
-  expect mistake_in(loca + "parent PROJ") == "1: LOCA's parent PROJ isn't in the dictionary"
-  expect mistake_in(loca + "parent LOCA") == "1: LOCA descends from itself"
+  expect mistake_in(loca + "parent PROJ") == "line 1: LOCA's parent PROJ isn't in the dictionary"
+  expect mistake_in(loca + "parent LOCA") == "line 1: LOCA descends from itself"
   expect mistake_in(loca + "parent A\ngroup A\nkey K\nparent B\ngroup B\nkey K\nparent A")
-    == "4: A descends from itself"
+    == "line 4: A descends from itself"
+}
+
+test "a column is shown under its label, or else its heading" {
+  entry =
+    parse(loca + "title Hole details\nshow LOCA_FDEP Final depth\nshow LOCA_GL").entries["LOCA"]
+  expect entry.title == "Hole details"
+  expect entry.shown.map(column => "{column.heading}={column.label}")
+    == ["LOCA_FDEP=Final depth", "LOCA_GL=LOCA_GL"]
+}
+
+test "the boreholes need an entry" {
+  expect mistake_in(each("", "group PROJ\nkey PROJ_ID"))
+    == "there's no group LOCA, for the boreholes"
+}
+
+test "a group is shown only if its rows are tied to a borehole" {
+  expect mistake_in(loca + "group GEOL\nparent LOCA\nkey GEOL_TOP\nshow GEOL_TOP") == "none"
+  expect mistake_in(loca + "group GEOL\nkey LOCA_ID\nshow GEOL_TOP")
+    == "line 3: to be shown under a borehole, GEOL needs a parent whose key has LOCA_ID"
+  expect mistake_in(loca + "group A\nparent B\nkey K\nshow K\ngroup B\nparent LOCA\nkey K")
+    == "line 3: to be shown under a borehole, A needs a parent whose key has LOCA_ID"
+  expect mistake_in(loca + "group GEOL\nparent LOCA\nkey GEOL_TOP\ntitle Soil")
+    == "line 3: GEOL has a title, but shows no columns"
 }

@@ -8,7 +8,7 @@ import ./validation { Checked }
 // Checks an AGS 4.1 file.
 data Options {
   file: cli.File,
-  dictionary: cli.File,  // names each group's parent and key
+  dictionary: cli.File,  // names each group's parent, key and columns to summarize
 }
 
 Options is cli.Cli { file as "FILE", dictionary as "-d --dictionary" }
@@ -31,7 +31,7 @@ fn main() -> u8 {
   options = cli.read<Options>("agscheck") catch e { return cli.report(e) }
   checked = check_file(options) catch e {
     return report_error(exit_not_checked, match e {
-      Mistake(mistake) => "{options.dictionary.text()}, line {mistake.line}: {mistake.message}"
+      Mistake(mistake) => "{options.dictionary.text()}: {mistake.describe()}"
       io.Error(error) => "{error}"
     })
   }

@@ -23,7 +23,7 @@ test "the exit code is 2 if nothing could be checked" with scenarios {
     expect run_command("-d dict x")
       == CommandResult { exit_code: 2, stderr: "agscheck: \"x\": no such file or folder\n" }
     expect run_command("-d bad site.ags")
-      == CommandResult { exit_code: 2, stderr: "agscheck: bad, line 1: LOCA has no key\n" }
+      == CommandResult { exit_code: 2, stderr: "agscheck: bad: line 1: LOCA has no key\n" }
     expect run_command("-d x site.ags").exit_code == 2
     expect run_command("site.ags").exit_code == 2
   })
