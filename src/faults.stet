@@ -11,3 +11,7 @@ pub fn Fault.describe(self) -> Text {
 pub fn in_line_order(faults: [Fault]) -> List<Fault> {
   faults.sorted_by(fault => fault.line else 0)
 }
+
+pub spec fn has_fault_at(faults: [Fault], line: Int) -> Bool {
+  any fault in faults { fault.line == line }
+}

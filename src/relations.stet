@@ -1,6 +1,6 @@
 // The checks that need the dictionary. They run once the whole file has been read.
 import ./dictionary { Dictionary }
-import ./faults { Fault }
+import ./faults { Fault, has_fault_at }
 import ./groups { Group, Groups, Row, rows_of }
 import ./keys { rows_match }
 
@@ -90,8 +90,4 @@ spec fn is_duplicate(rows: [Row], index: Int, key: [Text]) -> Bool {
 spec fn is_orphan(child: Row, parents: [Row], key: [Text]) -> Bool {
   (every heading in key { child.value(heading) is not none })
     and every parent in parents { not rows_match(child, parent, key) }
-}
-
-spec fn has_fault_at(faults: [Fault], line: Int) -> Bool {
-  any fault in faults { fault.line == line }
 }

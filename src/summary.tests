@@ -1,0 +1,104 @@
+import ./dictionary as dictionaries
+import ./helpers { ags }
+import ./validation as validating
+
+const dictionary_text = """
+  group GEOL
+    parent LOCA
+    key LOCA_ID GEOL_TOP
+    title Layers
+    show GEOL_TOP Top
+    show GEOL_DESC Soil
+  group LOCA
+    key LOCA_ID
+    show LOCA_FDEP Depth
+    show LOCA_STAR Started
+  """
+
+// Lines 1 to 5.
+const loca = """
+  GROUP|LOCA
+  HEADING|LOCA_ID|LOCA_FDEP|LOCA_STAR
+  UNIT||m|yyyy-mm-dd
+  TYPE|ID|2DP|DT
+  DATA|BH1|12.00|2026-03-05
+
+  """
+
+const geol = "GROUP|GEOL\nHEADING|LOCA_ID|GEOL_TOP|GEOL_DESC\nUNIT||m|\nTYPE|ID|2DP|X\n"
+
+fn summary_of(shorthand: Str) -> Text {
+  rules = dictionaries.parse(dictionary_text)
+  write(validating.validate(ags(shorthand), rules), rules)
+}
+
+// The summary's marked lines, with single spaces.
+fn marked_in(shorthand: Str) -> List<Text> {
+  summary_of(shorthand)
+    .lines()
+    .filter(line => line.starts_with("!"))
+    .map(line => line.words().list().join(" "))
+}
+
+test "each borehole has its own rows, in order of depth" {
+  layers = "DATA|BH1|10.00|CHALK\nDATA|BH1||FILL\nDATA|BH1|9.50|CLAY\n"
+  expect summary_of(loca + "DATA|BH2||\n" + geol + layers) == """
+    Borehole BH1
+      LOCA
+        Line  Depth    Started
+           5  12.00 m  2026-03-05
+      Layers
+        Line  Top      Soil
+          13  9.50 m   CLAY
+          11  10.00 m  CHALK
+          12  -        FILL
+
+    Borehole BH2
+      LOCA
+        Line  Depth  Started
+           6  -      -
+      Layers: none
+
+
+    """
+}
+
+test "a row with a fault is marked, and its neighbors aren't" {
+  expect marked_in(loca + geol + "DATA|BH1|0.00|FILL\nDATA|BH1|1.5|CLAY\nDATA|BH1|2.00|SAND")
+    == ["! 11 1.5 m CLAY FAULTY"]
+}
+
+test "both rows of a duplicate are marked, under one borehole" {
+  file = loca + "DATA|BH1|15.00|"
+  expect marked_in(file) == ["! 5 12.00 m 2026-03-05 FAULTY", "! 6 15.00 m - FAULTY"]
+  expect summary_of(file).count("Borehole") == 1
+}
+
+test "a fault in a header marks every row under it" {
+  expect marked_in(loca + geol.replace("2DP", "2D") + "DATA|BH1|0|FILL\nDATA|BH1|1|CLAY")
+    == ["! 10 0 m FILL FAULTY HEADER, line 9", "! 11 1 m CLAY FAULTY HEADER, line 9"]
+}
+
+test "a row that's cut short is marked under its borehole" {
+  file = loca + geol + "DATA|BH1|0.00"
+  expect marked_in(file) == ["! 10 0.00 m ? FAULTY"]
+  expect not summary_of(file).contains("no borehole")
+}
+
+test "orphans and unreadable rows are listed apart" {
+  expect summary_of(loca + geol + "DATA|BH9|0.00|FILL\nDAT|BH1|0.00|CLAY").ends_with("""
+      Layers: none
+
+    Rows that match no borehole
+      Layers
+        Line  Top     Soil
+    !     10  0.00 m  FILL  FAULTY
+    !     11  ?       ?     FAULTY
+
+
+    """)
+}
+
+test "a file can't send control characters to the terminal" {
+  expect not summary_of(loca.replace("BH1|12", "B\u{1B}[2J|\u{1B}[A\r12")).has(0x1B)
+}
