@@ -3,9 +3,10 @@ import cli
 import io
 import system
 import ./dictionary { Mistake }
-import ./validation { Checked }
+import ./report
+import ./validation
 
-// Checks an AGS 4.1 file.
+// Checks an AGS 4.1 file, and summarizes its boreholes.
 data Options {
   file: cli.File,
   dictionary: cli.File,  // names each group's parent, key and columns to summarize
@@ -18,26 +19,22 @@ const exit_faults: u8 = 1
 const exit_not_checked: u8 = 2
 const exit_output_lost: u8 = 3
 
-fn check_file(options: Options) -> Checked {
-  rules = dictionary.parse(io.read_text(options.dictionary.path()))
-  validation.validate(io.read(options.file.path()), rules)
-}
-
 fn report_error(exit_code: u8, message: Str) -> u8 {
   io.report(exit_code, "agscheck: {system.unquoted_line(message)}")
 }
 
 fn main() -> u8 {
   options = cli.read<Options>("agscheck") catch e { return cli.report(e) }
-  checked = check_file(options) catch e {
+  rules = dictionary.parse(io.read_text(options.dictionary.path())) catch e {
     return report_error(exit_not_checked, match e {
       Mistake(mistake) => "{options.dictionary.text()}: {mistake.describe()}"
       io.Error(error) => "{error}"
     })
   }
 
-  report = checked.faults.map(fault => "{fault.describe()}\n").join("")
-  io.with_stdout(add => add(report)) catch e {
+  file = io.read(options.file.path()) catch e { return report_error(exit_not_checked, "{e}") }
+  checked = validation.validate(file, rules)
+  io.with_stdout(add => add(report.write(checked, rules))) catch e {
     return report_error(exit_output_lost, "the report is incomplete: {e}")
   }
 

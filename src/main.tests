@@ -1,20 +1,38 @@
 // These tests run the real main on a simulated machine.
 import server/scenarios { CommandResult, run_command }
-import ./helpers { ags }
+
+const site_dictionary: [u8] = embed "../examples/site.dict"
+const clean_file: [u8] = embed "../examples/clean.ags"
+const faulty_file: [u8] = embed "../examples/faulty.ags"
+const clean_report: [u8] = embed "../test/clean.out"
+const faulty_report: [u8] = embed "../test/faulty.out"
 
 fn with_file(file: [u8], scene: fn()) {
   scenarios.run(
     main,
     autostart: false,
-    files: [("site.ags", file), ("dict", "group LOCA\nkey LOCA_ID"), ("bad", "group LOCA")],
+    files: [("site.ags", file), ("dict", site_dictionary), ("bad", "group LOCA")],
     scene,
   )
 }
 
-test "a fault is printed with its line, and the exit code is 1" with scenarios {
-  with_file(ags("GROUP|LOCA\nHEADING|LOCA_ID\nUNIT|\nTYPE|ID\nDATA|BH1|9.00"), () => {
+test "a clean file is summarized, and the exit code is 0" with scenarios {
+  with_file(clean_file, () => {
+    expect run_command("-d dict site.ags") == CommandResult { stdout: clean_report.utf8_lossy() }
+  })
+}
+
+test "faults are printed by line above the summary, and the exit code is 1" with scenarios {
+  with_file(faulty_file, () => {
     expect run_command("-d dict site.ags")
-      == CommandResult { exit_code: 1, stdout: "line 5: the line has 2 values for 1 heading\n" }
+      == CommandResult { exit_code: 1, stdout: faulty_report.utf8_lossy() }
+  })
+}
+
+test "a fault's message can't send control characters to the terminal" with scenarios {
+  with_file("\"GROUP\",\"\u{1B}[2J\"\r\n", () => {
+    report = run_command("-d dict site.ags").stdout
+    expect report.contains("[2J") and not report.has(0x1B)
   })
 }
 
