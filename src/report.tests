@@ -1,0 +1,155 @@
+// Tests of whole reports: against a model of the spec, and on damaged files.
+import ./dictionary as dictionaries
+import ./helpers { ags }
+import ./validation as validating
+
+data Listed { line: Int, borehole: Text?, is_marked: Bool }
+
+// Reads the rows of the summary back from the printed report.
+fn listed_rows(report: Str) -> List<Listed> {
+  var rows = List<Listed>(), borehole: Text? = none
+  for text in report.lines() {
+    if text.strip_prefix("Borehole ") is some(name) { borehole = name }
+    if text == "Rows that match no borehole" { borehole = none }
+    if text.trim_prefix("!").words().first()?.to_int() is some(line) and not text[0].is_digit() {
+      rows.push(Listed { line, borehole, is_marked: text.starts_with("!") })
+    }
+  }
+
+  rows.sorted_by(row => row.line)
+}
+
+fn reported_lines(report: Str) -> Set<Int> {
+  Set.of(report.lines().filter_map(text => (try text.strip_prefix("  line ")).cut(':').0.to_int()))
+}
+
+// Some of these would match if their fields were joined.
+table Hole | text: Str {
+  short    | "B"
+  long     | "B1"
+}
+
+table Reference | text: Str {
+  empty         | ""
+  one           | "1"
+  eleven        | "11"
+}
+
+table Depth | text: Str | is_valid: Bool {
+  exact     | "1.50"    | true
+  blank     | ""        | true
+  rough     | "1.5"     | false
+}
+
+// A borehole, a sample from one, or a test on a sample.
+table Kind | group: Str | key_size: Int {
+  borehole | "LOCA"     | 1
+  sample   | "SAMP"     | 2
+  lab      | "LNMC"     | 3
+}
+
+data Record { kind: Kind, hole: Hole, sample: Reference, specimen: Reference, depth: Depth }
+
+const model_dictionary = """
+  group LOCA
+    key HOLE
+  group SAMP
+    parent LOCA
+    key HOLE SAMPLE
+    show DEPTH
+  group LNMC
+    parent SAMP
+    key HOLE SAMPLE SPECIMEN
+    show DEPTH
+  """
+
+fn Record.agrees(self, other: Record, key_size: Int) -> Bool {
+  @hole == other.hole
+    and (key_size < 2 or @sample == other.sample)
+    and (key_size < 3 or @specimen == other.specimen)
+}
+
+fn is_faulty(record: Record, records: [Record]) -> Bool {
+  size = record.kind.key_size
+  copies = records.count(other => other.kind == record.kind and record.agrees(other, size))
+  has_parent =
+    records.any(other => other.kind.key_size == size - 1 and record.agrees(other, size - 1))
+  copies > 1 or (size > 1 and not has_parent) or not record.depth.is_valid
+}
+
+test "the faults and the summary match a model, in any order of groups" (
+  first: Record,
+  more: List<Record>,
+) {
+  records = [first] + more
+  var lines = List<Text>(), expected = List<Listed>()
+  for kind, members in records.group_by(record => record.kind) {
+    lines.push("GROUP|{kind.group}")
+    lines.extend(["HEADING|DEPTH|SPECIMEN|SAMPLE|HOLE", "UNIT|m|||", "TYPE|2DP|X|X|ID"])
+    for record in members {
+      Record { hole, sample, specimen, depth, .. } = record
+      lines.push("DATA|{depth.text}|{specimen.text}|{sample.text}|{hole.text}")
+      is_drilled = records.any(other => other.kind == :borehole and other.hole == hole)
+      borehole: Text? = if is_drilled { hole.text } else { none }
+      expected.push(Listed { line: lines.size, borehole, is_marked: is_faulty(record, records) })
+    }
+  }
+
+  rules = dictionaries.parse(model_dictionary)
+  report = write(validating.validate(ags(lines.join("\n")), rules), rules)
+  expect listed_rows(report) == expected
+  expect reported_lines(report)
+    == Set.of(expected.filter(row => row.is_marked).map(row => row.line))
+}
+
+const site_dictionary: [u8] = embed "../examples/site.dict"
+const clean_file: [u8] = embed "../examples/clean.ags"
+
+fn report_on(file: [u8]) -> Text {
+  rules = dictionaries.parse(site_dictionary.utf8_lossy())
+  write(validating.validate(file, rules), rules)
+}
+
+fn expect_faulty_rows_marked(report: Str) {
+  faulty = reported_lines(report)
+  for row in listed_rows(report) { expect row.is_marked or not faulty.has(row.line) }
+}
+
+test "a lost quote is a fault on its line, and no row that's listed for that line goes unmarked" {
+  listed = listed_rows(report_on(clean_file)).map(row => row.line)
+  for index, byte in clean_file {
+    if byte != '"' { continue }
+    line = clean_file[..index].count(earlier => earlier == '\n') + 1
+    report = report_on(concat([clean_file[..index], clean_file[index + 1..]]))
+    expect reported_lines(report).has(line)
+    expect_faulty_rows_marked(report)
+    if listed.has(line) { expect listed_rows(report).any(row => row.line == line) }
+  }
+}
+
+test "without any one of its header lines, a group's rows are marked or left out" {
+  lines = clean_file.split_inclusive('\n')
+
+  // The soil layers' header is on lines 14 to 17, so their rows move up to lines 17 to 20.
+  lost = each(14..=17) - 1
+  report = report_on((lines[..lost] + lines[lost + 1..]).join([]))
+  expect listed_rows(report).all(row => row.is_marked == (17 <= row.line <= 20))
+  expect not reported_lines(report).is_empty()
+}
+
+test "a damaged file still gets a report" (damage: List<(u16, u8?)>, cut_at: u16?) {
+  var file = copy clean_file
+  for (position, new_byte) in damage {
+    index = Int(position) % clean_file.size
+    file[index] = new_byte else '"'
+  }
+
+  if cut_at is some(size) { file.truncate(size) }
+  report = report_on(file)
+  expect report.ends_with(" found.\n")
+  expect_faulty_rows_marked(report)
+}
+
+test "any bytes at all get a report" (file: List<u8>) {
+  expect report_on(file).ends_with(" found.\n")
+}
