@@ -24,6 +24,13 @@ pub data Entry {
 // It has an entry for the boreholes and for each parent, and every entry has a key.
 pub type Dictionary { pub readonly entries: Map<Text, Entry> }
 
+// For the boreholes' group, or a name that the dictionary itself gives.
+pub fn Dictionary.entry(self, name: Str) -> read Entry {
+  from self
+
+  @entries.get(name) else panic("parse refuses a dictionary that lacks the boreholes or a parent")
+}
+
 pub data Mistake { line: Int?, message: Text }
 
 pub fn Mistake.describe(self) -> Text {
@@ -52,8 +59,9 @@ pub fn parse(text: Str) -> Dictionary {
   }
 
   for name, entry in entries { check_entry(entries, name, entry) }
-  for name, entry in entries { check_summary(entries, name, entry) }
-  Dictionary { entries }
+  dictionary = Dictionary { entries }
+  for name, entry in dictionary.entries { check_summary(dictionary, name, entry) }
+  dictionary
 }
 
 fn Entry.set(edit self, setting: Str, words: [Str], line: Int) {
@@ -127,7 +135,7 @@ fn is_own_ancestor(entries: Map<Text, Entry>, name: Str) -> Bool {
 
 // The summary places a row by the borehole's key fields, so the link to its parent has to check
 // them.
-fn check_summary(entries: Map<Text, Entry>, name: Str, entry: Entry) {
+fn check_summary(dictionary: Dictionary, name: Str, entry: Entry) {
   if name == borehole_group { return }
   line = entry.line
   if entry.shown.is_empty() {
@@ -135,9 +143,10 @@ fn check_summary(entries: Map<Text, Entry>, name: Str, entry: Entry) {
     fail Mistake { line, message: "{name} has a title, but shows no columns" }
   }
 
-  needed = entries[borehole_group].key
-  if entry.parent is some(parent) and needed.all(heading => entries[parent].key.has(heading)) {
-    return
+  needed = dictionary.entry(borehole_group).key
+  if entry.parent is some(parent) {
+    link = dictionary.entry(parent).key
+    if needed.all(heading => link.has(heading)) { return }
   }
 
   message = "to be shown under a borehole, {name} needs a parent whose key has {needed.join(" ")}"

@@ -91,6 +91,8 @@ fn first_block(lines: [Line]) -> [Line] {
 }
 
 fn add_block(edit groups: Groups, block: [Line], edit faults: List<Fault>) {
+  require block.size > 0
+
   name = read_name(block[0], edit faults)
   edit group = groups.get_or_insert(name, Group {})
   if not name.is_empty() and group.headers.first() is some(first) {
@@ -133,6 +135,8 @@ fn read_name(line: Line, edit faults: List<Fault>) -> Text {
 }
 
 fn check_order(block: [Line], edit faults: List<Fault>) {
+  require block.size > 0
+
   // Without a GROUP line, the block may only be stray text, for which one fault is enough.
   is_group = descriptor_of(block[0]) == :group
   for wanted in Descriptor.all {
@@ -172,6 +176,8 @@ fn check_widths(block: [Line], edit faults: List<Fault>) {
 }
 
 fn read_header(block: [Line], edit faults: List<Fault>) -> Header {
+  require block.size > 0
+
   start = block[0].number
   var lines: List<Int> = [start]
   for line in block[1..] {
@@ -206,6 +212,8 @@ fn line_under(headings: Line, block: [Line], wanted: Descriptor) -> read Line? {
 }
 
 fn read_type(types: Line, index: Int, heading: Str, edit faults: List<Fault>) -> DataType? {
+  require 0 <= index < types.fields.size
+
   code = types.fields[index]
   data_type = DataType.parse(code)
   if data_type is none {

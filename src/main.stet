@@ -1,4 +1,6 @@
 // The agscheck command. Only this module reads files or prints.
+must only panic explicitly
+
 import cli
 import io
 import system

@@ -16,7 +16,7 @@ pub fn check_all(groups: Groups, dictionary: Dictionary, edit faults: List<Fault
     check_has_headings(group, entry.key, "its key", edit faults)
     faults.append(duplicate_faults(group.rows, entry.key))
     if entry.parent is some(parent) {
-      link = dictionary.entries[parent].key
+      link = dictionary.entry(parent).key
       others = link.filter(heading => not entry.key.has(heading))
       check_has_headings(group, others, "its parent's key", edit faults)
       faults.append(orphan_faults(group.rows, rows_of(groups, parent), parent, link))

@@ -13,11 +13,11 @@ const faulty_mark = "!"
 data Section { title: Text, shown: List<SummaryColumn>, rows: Map<Key?, List<Row>> }
 
 pub fn write(checked: Checked, dictionary: Dictionary) -> Text {
-  borehole_key = dictionary.entries[borehole_group].key
+  borehole_key = dictionary.entry(borehole_group).key
   borehole_rows = rows_of(checked.groups, borehole_group)
   boreholes = Set.of(borehole_rows.filter_map(row => key_of(row, borehole_key)))
   sections = summarized_groups(dictionary).map(name => {
-    entry = dictionary.entries[name]
+    entry = dictionary.entry(name)
     rows = rows_of(checked.groups, name).group_by(row => borehole_of(row, borehole_key, boreholes))
     Section { title: entry.title else name, shown: entry.shown, rows }
   })
