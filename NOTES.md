@@ -16,5 +16,24 @@
    difference where in the file that parent is.
 3. A number passes only if, as written, it has its column's decimal places or significant figures.
 4. A row in the summary is marked if it, or its group's header, has a fault.
-5. No layer or sample is dropped from the summary, or shown under another borehole.
+5. No row of a summarized group is dropped from the summary, or shown under another borehole.
 6. A damaged line never stops the check or crashes it, and its fault names the right line.
+
+## Other rules
+- A plain number is an optional minus sign and digits, with digits on both sides of any point. So
+  `+5`, `.5`, `5.` and `1e3` are faults under nDP and nSF, and `007.50` is 2DP.
+- nSCI has one digit before the point, which is 0 only in zero, and n digits after it.
+- DT needs an ISO 8601 unit, which is all or part of `yyyy-mm-ddThh:mm:ss.sssZ(+hh:mm)`. A zone is
+  written as `Z` or as an offset. T needs `hh:mm:ss`, `hh:mm` or `mm:ss`. YN takes either case.
+- An empty key field is a value, and matches only another empty one. A row that's cut short before a
+  key field matches nothing.
+- Every row of a duplicate is a fault, including the first.
+- A faulty row still counts as a parent, and doesn't make its children faulty.
+- Wrong line endings, including none on the last line, are one fault for the whole file. So is a
+  byte-order mark. Neither marks any row.
+- A misquoted line is read as well as it can be. A row of the wrong width has its keys matched, but
+  its values aren't checked. A line of no known kind is listed as a faulty row with no values.
+- A repeated group is a fault, and its rows are matched together with those of the first.
+- Rows with no GROUP line, or in a group that the dictionary doesn't name, aren't summarized.
+- A column to show that the file doesn't have isn't a fault, since most headings are optional.
+- A group can be shown only if its parent's key has LOCA's key fields.
