@@ -78,17 +78,19 @@ It needs an entry for LOCA, which holds the boreholes, and for every other group
 fields are required, the order of headings, pick lists (ABBR, UNIT and TYPE), record links or the
 FILE folder, and a file that passes here may still fail a client's full check.
 
+The whole file is held in memory. One of 4 million rows (115 MB) took 6 seconds and 1.4 GB.
+
 ## What's proved
 - Given a group's rows and key, a row gets a duplicate fault exactly when another row matches it in
   every key field.
 - Given a group's rows and its parent's, a row that has all the parent's key fields gets an orphan
   fault exactly when no one parent row matches it in all of them.
 - The checks for nDP and nSF accept exactly the numbers that are written with that precision.
+  Zero counts as having any number of significant figures.
 - The cells for a row of the summary start with `!` exactly when a fault was found on its line or one
   of its header's.
-- No index, lookup or sum can fail on any input, apart from two lookups that are checked at run time.
-  The whole file is held in memory, which takes about 12 times its size: 4 million rows (115 MB)
-  took 6 seconds and 1.4 GB.
+- No index or lookup in the program's own code can fail on any input, apart from two lookups that are
+  checked at run time.
 
 The rest is only tested: reading lines, groups and the dictionary, giving each check the right rows,
 key and type, the other data types, placing rows under their boreholes, and printing. The tests
