@@ -1,0 +1,172 @@
+// A slow, plain model of the whole report. It works from a drawn site's records, and not from its
+// text, and shares no code with the program.
+import random
+import ./dictionary
+import ./report
+import ./sites { Block, Reading, Record, Rule, Site }
+import ./validation
+
+// A fault's message is recognized by these words.
+table Problem   | words: Str {
+  bad_value     | "\" isn't "
+  duplicate     | "duplicate of line"
+  orphan        | "no parent"
+  no_heading    | "has no heading"
+  repeated      | "is repeated from"
+  unknown_group | "isn't in the dictionary"
+}
+
+data Found { line: Int, problem: Problem }
+
+fn rule_for(site: Site, name: Str) -> Rule? { site.rules.first_where(rule => rule.name == name) }
+
+fn records_of(site: Site, name: Str) -> List<Record> {
+  site.blocks.filter(block => block.name == name).flat_map(block => block.records)
+}
+
+fn agree(a: Record, b: Record, key: [Text]) -> Bool {
+  key.all(heading => a.values.has(heading) and a.values.get(heading) == b.values.get(heading))
+}
+
+fn parent_key(site: Site, rule: Rule) -> List<Text> {
+  site.rules.filter(other => rule.parent == other.name).flat_map(other => other.key)
+}
+
+fn header_problems(site: Site, block: Block) -> List<Problem> {
+  var problems = List<Problem>()
+  if site.blocks.any(other => other.name == block.name and other.line < block.line) {
+    problems.push(:repeated)
+  }
+
+  rule = rule_for(site, block.name) else return problems + [:unknown_group]
+  for heading in Set.of(rule.key + parent_key(site, rule)) {
+    if not block.fields.any(field => field.heading == heading) { problems.push(:no_heading) }
+  }
+
+  problems
+}
+
+fn record_problems(site: Site, block: Block, record: Record) -> List<Problem> {
+  var problems = List<Problem>()
+  for field in block.fields {
+    reading = Reading.all.first_where(reading => record.values.get(field.heading) == reading.text)
+      else continue
+    if not reading.is_allowed_by(field.code) { problems.push(:bad_value) }
+  }
+
+  rule = rule_for(site, block.name) else return problems
+  if records_of(site, rule.name).count(other => agree(record, other, rule.key)) > 1 {
+    problems.push(:duplicate)
+  }
+
+  link = parent_key(site, rule)
+  if rule.parent is some(parent)
+      and link.all(heading => record.values.has(heading))
+      and not records_of(site, parent).any(other => agree(record, other, link)) {
+    problems.push(:orphan)
+  }
+
+  problems
+}
+
+fn expected_faults(site: Site) -> List<Found> {
+  var faults = List<Found>()
+  for block in site.blocks {
+    for problem in header_problems(site, block) { faults.push(Found { line: block.line, problem }) }
+    for record in block.records {
+      for problem in record_problems(site, block, record) {
+        faults.push(Found { line: record.line, problem })
+      }
+    }
+  }
+
+  faults.sorted_by(fault => (fault.line, Int(fault.problem)))
+}
+
+// Returns none for a record that matches no borehole.
+fn borehole_of(site: Site, record: Record) -> Text? {
+  key = (try rule_for(site, "LOCA")).key
+  if not records_of(site, "LOCA").any(borehole => agree(record, borehole, key)) { return none }
+  key.map(heading => record.values[heading]).join(", ")
+}
+
+fn expected_row(rule: Rule, block: Block, record: Record, faults: [Found]) -> Text {
+  cells = rule.shown.map(heading => {
+    field = block.fields.first_where(field => field.heading == heading) else return "?"
+    value = record.values[heading]
+    if value == "" { "-" } else if field.unit == "m" { "{value} m" } else { "{value}" }
+  })
+
+  row = "{record.line} {cells.join(" ")}"
+  if faults.any(fault => fault.line == record.line) { return "! {row} FAULTY" }
+  fault =
+    faults.first_where(fault => block.line <= fault.line < block.records[0].line) else return row
+  "! {row} FAULTY HEADER, line {fault.line}"
+}
+
+// Returns no lines if the borehole has no rows in this group.
+fn expected_table(site: Site, rule: Rule, borehole: Text?, faults: [Found]) -> List<Text> {
+  var rows = List<(F64, Text)>()
+  for block in site.blocks.filter(block => block.name == rule.name) {
+    for record in block.records.filter(record => borehole_of(site, record) == borehole) {
+      first = record.values.get(rule.shown.first() else "") else ""
+      rows.push((first.to_float() else F64.infinity(), expected_row(rule, block, record, faults)))
+    }
+  }
+
+  if rows.is_empty() { return [] }
+  [rule.name, "Line {rule.shown.join(" ")}"] + rows.sorted_by(row => row.0).map(row => row.1)
+}
+
+fn expected_summary(site: Site, faults: [Found]) -> List<Text> {
+  rules = site.rules.filter(rule => rule.name == "LOCA")
+    + site.rules.filter(rule => rule.name != "LOCA" and not rule.shown.is_empty())
+  var lines = List<Text>()
+  for borehole in Set.of(records_of(site, "LOCA").filter_map(record => borehole_of(site, record))) {
+    lines.push("Borehole {borehole}")
+    for rule in rules {
+      rows = expected_table(site, rule, borehole, faults)
+      lines.append(if rows.is_empty() { ["{rule.name}: none"] } else { rows })
+    }
+  }
+
+  unplaced = rules.flat_map(rule => expected_table(site, rule, none, faults))
+  if unplaced.is_empty() { lines } else { lines + ["Rows that match no borehole"] + unplaced }
+}
+
+fn read_fault(text: Str) -> Found? {
+  (number, some(message)) = (try text.strip_prefix("  line ")).cut(':') else return none
+  problem = Problem.all.first_where(problem => message.contains(problem.words))
+    else panic("the model knows no such fault: {text}")
+  Found { line: try number.to_int(), problem }
+}
+
+fn with_single_spaces(line: Str) -> Text { line.words().list().join(" ") }
+
+fn expect_report_matches(site: Site) {
+  rules = dictionary.parse(site.dictionary())
+  printed = report.write(validation.validate(site.file(), rules), rules)
+  faults = expected_faults(site)
+
+  found = printed.lines().filter_map(line => read_fault(line))
+  expect found.map(fault => fault.line).is_sorted()
+  expect found.sorted_by(fault => (fault.line, Int(fault.problem))) == faults
+
+  rest =
+    printed.lines().filter(line => line != "" and line != "Faults" and read_fault(line) is none)
+  expect rest[..rest.size - 2].map(line => with_single_spaces(line))
+    == expected_summary(site, faults).map(line => with_single_spaces(line))
+  expect rest[rest.size - 1]
+    == if faults.is_empty() {
+      "No faults found."
+    } else {
+      "{faults.size.with_noun("fault")} found."
+    }
+}
+
+test "every fault and every cell matches the model, whatever the keys, columns and types" (
+  seed: u64,
+) {
+  var rng = random.new(seed)
+  for _ in 0..5 { expect_report_matches(sites.draw(edit rng)) }
+}
