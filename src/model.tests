@@ -3,20 +3,8 @@
 import random
 import ./dictionary
 import ./report
-import ./sites { Block, Reading, Record, Rule, Site }
+import ./sites { Block, Field, Found, Problem, Reading, Record, Rule, Site }
 import ./validation
-
-// A fault's message is recognized by these words.
-table Problem   | words: Str {
-  bad_value     | "\" isn't "
-  duplicate     | "duplicate of line"
-  orphan        | "no parent"
-  no_heading    | "has no heading"
-  repeated      | "is repeated from"
-  unknown_group | "isn't in the dictionary"
-}
-
-data Found { line: Int, problem: Problem }
 
 fn rule_for(site: Site, name: Str) -> Rule? { site.rules.first_where(rule => rule.name == name) }
 
@@ -33,6 +21,7 @@ fn parent_key(site: Site, rule: Rule) -> List<Text> {
 }
 
 fn header_problems(site: Site, block: Block) -> List<Problem> {
+  if block.name == "" { return [] }
   var problems = List<Problem>()
   if site.blocks.any(other => other.name == block.name and other.line < block.line) {
     problems.push(:repeated)
@@ -46,12 +35,18 @@ fn header_problems(site: Site, block: Block) -> List<Problem> {
   problems
 }
 
+fn is_bad_value(value: Str, field: Field) -> Bool {
+  if field.code is "" | "X" or value == "" { return false }
+  if field.code is "DT" | "T" and field.unit == "" { return true }
+  not Reading.all.any(reading => reading.text == value and reading.is_allowed_by(field.code))
+}
+
 fn record_problems(site: Site, block: Block, record: Record) -> List<Problem> {
   var problems = List<Problem>()
   for field in block.fields {
-    reading = Reading.all.first_where(reading => record.values.get(field.heading) == reading.text)
-      else continue
-    if not reading.is_allowed_by(field.code) { problems.push(:bad_value) }
+    if record.has_right_width and is_bad_value(record.values[field.heading], field) {
+      problems.push(:bad_value)
+    }
   }
 
   rule = rule_for(site, block.name) else return problems
@@ -70,7 +65,7 @@ fn record_problems(site: Site, block: Block, record: Record) -> List<Problem> {
 }
 
 fn expected_faults(site: Site) -> List<Found> {
-  var faults = List<Found>()
+  var faults = copy site.damage
   for block in site.blocks {
     for problem in header_problems(site, block) { faults.push(Found { line: block.line, problem }) }
     for record in block.records {
@@ -93,8 +88,9 @@ fn borehole_of(site: Site, record: Record) -> Text? {
 fn expected_row(rule: Rule, block: Block, record: Record, faults: [Found]) -> Text {
   cells = rule.shown.map(heading => {
     field = block.fields.first_where(field => field.heading == heading) else return "?"
-    value = record.values[heading]
-    if value == "" { "-" } else if field.unit == "m" { "{value} m" } else { "{value}" }
+    value = record.values.get(heading) else return "?"
+    has_unit = field.unit != "" and field.code is not "DT" | "T"
+    if value == "" { "-" } else if has_unit { "{value} {field.unit}" } else { "{value}" }
   })
 
   row = "{record.line} {cells.join(" ")}"
@@ -135,8 +131,8 @@ fn expected_summary(site: Site, faults: [Found]) -> List<Text> {
 }
 
 fn read_fault(text: Str) -> Found? {
-  (number, some(message)) = (try text.strip_prefix("  line ")).cut(':') else return none
-  problem = Problem.all.first_where(problem => message.contains(problem.words))
+  number = (try text.strip_prefix("  line ")).cut(':').0
+  problem = Problem.all.first_where(problem => text.contains(problem.words))
     else panic("the model knows no such fault: {text}")
   Found { line: try number.to_int(), problem }
 }
@@ -168,5 +164,14 @@ test "every fault and every cell matches the model, whatever the keys, columns a
   seed: u64,
 ) {
   var rng = random.new(seed)
-  for _ in 0..5 { expect_report_matches(sites.draw(edit rng)) }
+  for _ in 0..5 {
+    expect_report_matches(sites.draw(edit rng, damage_rate: 0.0))
+  }
+}
+
+test "a report matches the model when headers and rows are damaged too" (seed: u64) {
+  var rng = random.new(seed)
+  for _ in 0..5 {
+    expect_report_matches(sites.draw(edit rng, damage_rate: 0.25))
+  }
 }

@@ -4,15 +4,54 @@ import random { Rng }
 // A group of the dictionary. Its key needn't have anything in common with its parent's.
 pub data Rule { name: Text, parent: Text?, key: List<Text>, shown: List<Text> }
 
+// A fault's message is recognized by these words.
+pub table Problem | words: Str {
+  bad_value       | "\" isn't "
+  duplicate       | "duplicate of line"
+  orphan          | "no parent"
+  no_heading      | "has no heading"
+  repeated        | "is repeated from"
+  unknown_group   | "isn't in the dictionary"
+  misquoted       | ": field "
+  not_ascii       | "isn't ASCII"
+  wrong_width     | "the line has"
+  unknown_line    | "doesn't start with"
+  unknown_type    | "unknown type"
+  no_group        | "GROUP line is missing"
+  no_line         | "the group has no"
+  out_of_order    | "can't follow"
+}
+
+pub data Found { line: Int, problem: Problem }
+
+// `code` and `unit` are empty if the header's damage has lost them.
 pub data Field { heading: Text, code: Text, unit: Text }
 
-// The lines of one group. `line` is the first.
+// The lines of one group. `line` is the first, and `name` is empty if that isn't a GROUP line.
 pub data Block { name: Text, line: Int, fields: List<Field>, records: List<Record> = [] }
 
-// A DATA line, with its values by heading.
-pub data Record { line: Int, values: Map<Text, Text> }
+// A DATA line, with the values that can still be read from it, by heading.
+pub data Record { line: Int, values: Map<Text, Text>, has_right_width: Bool }
 
-pub data Site { rules: List<Rule>, blocks: List<Block> = [], lines: List<Text> = [] }
+// `damage` has the faults in syntax that were put into `lines`.
+pub data Site {
+  rules: List<Rule>,
+  damage_rate: F64,
+  blocks: List<Block> = [],
+  lines: List<Text> = [],
+  damage: List<Found> = [],
+}
+
+type HeaderDamage =
+  | no_group
+  | no_units
+  | no_types
+  | short_units
+  | short_types
+  | unknown_type
+  | swapped
+
+type RowDamage = cut_short | too_long | misspelled
 
 // `fits` has the types that allow the text, apart from X, which allows any.
 pub table Reading | text: Str    | fits: Str {
@@ -28,6 +67,7 @@ pub table Reading | text: Str    | fits: Str {
   time            | "36:15"      | "T"
   angle           | "51:28:52"   | "DMS"
   flag            | "Y"          | "YN"
+  degrees         | "20°"        | ""
   words           | `6", wet`    | ""
 }
 
@@ -53,8 +93,8 @@ fn some_of(edit rng: Rng, items: [Text], most: Int) -> List<Text> {
   copy shuffled(edit rng, items)[..rng.between(1, most)]
 }
 
-pub fn draw(edit rng: Rng) -> Site {
-  var site = Site { rules: draw_rules(edit rng) }
+pub fn draw(edit rng: Rng, damage_rate: F64) -> Site {
+  var site = Site { rules: draw_rules(edit rng), damage_rate }
 
   // A group may be left out of the file, or repeated, and MISC isn't in the dictionary.
   var names = List<Text>()
@@ -86,7 +126,7 @@ fn draw_rules(edit rng: Rng) -> List<Rule> {
   shuffled(edit rng, rules)
 }
 
-fn Site.add_block(edit self, edit rng: Rng, name: Str) {
+fn draw_fields(edit rng: Rng) -> List<Field> {
   var fields = List<Field>()
   for heading in shuffled(edit rng, key_headings + value_headings) {
     code = if key_headings.has(heading) { "X" } else { pick(edit rng, codes) }
@@ -100,22 +140,107 @@ fn Site.add_block(edit self, edit rng: Rng, name: Str) {
   }
 
   if rng.chance(0.15) { fields.truncate(fields.size - 1) }
-  if rng.chance(0.5) { @lines.push("") }
+  fields
+}
 
+fn Site.add_block(edit self, edit rng: Rng, name: Str) {
+  if rng.chance(0.5) { @lines.push(pick(edit rng, ["", " "])) }
+  fields = draw_fields(edit rng)
   var block = Block { name, line: @lines.size + 1, fields }
-  @lines.push(quoted(["GROUP", name]))
-  @lines.push(quoted(["HEADING"] + fields.map(field => field.heading)))
-  @lines.push(quoted(["UNIT"] + fields.map(field => field.unit)))
-  @lines.push(quoted(["TYPE"] + fields.map(field => field.code)))
+  @add_header(edit rng, edit block)
   for _ in 0..rng.between(1, 4) { block.records.push(@add_record(edit rng, fields)) }
+
+  // A misspelled line isn't a DATA line.
+  if not @lines[block.line - 1..].any(line => line.contains("DATA")) {
+    if block.name != "" { @damage.push(Found { line: block.line, problem: :no_line }) }
+  }
+
   @blocks.push(block)
 }
 
+// Takes from the block whatever a reader can no longer learn from its header.
+fn Site.add_header(edit self, edit rng: Rng, edit block: Block) {
+  damage = if rng.chance(@damage_rate) { rng.choice(HeaderDamage.all) } else { none }
+  group: List<Text> = ["GROUP", block.name]
+  headings = ["HEADING"] + block.fields.map(field => field.heading)
+  units = ["UNIT"] + block.fields.map(field => field.unit)
+  types = ["TYPE"] + block.fields.map(field => field.code)
+  width = block.fields.size
+
+  // Each line has the problem that's to be reported on it.
+  lines: List<(List<Text>, Problem?)> = match damage {
+    none => [(group, none), (headings, none), (units, none), (types, none)]
+    some(:no_group) => [(headings, :no_group), (units, none), (types, none)]
+    some(:no_units) => [(group, :no_line), (headings, none), (types, none)]
+    some(:no_types) => [(group, :no_line), (headings, none), (units, none)]
+    some(:short_units) => [
+      (group, none),
+      (headings, none),
+      (units[..width], :wrong_width),
+      (types, none),
+    ]
+    some(:short_types) => [
+      (group, none),
+      (headings, none),
+      (units, none),
+      (types[..width], :wrong_width),
+    ]
+    some(:unknown_type) => [
+      (group, none),
+      (headings, none),
+      (units, none),
+      (types[..width] + ["2D"], :unknown_type),
+    ]
+    some(:swapped) => [(group, none), (headings, none), (types, none), (units, :out_of_order)]
+  }
+
+  for (fields, problem) in lines { @add_line(edit rng, fields, problem) }
+
+  if damage == :no_group { block.name = "" }
+  if damage == :unknown_type { block.fields[width - 1].code = "" }
+  for edit field in block.fields {
+    if damage is some(:no_units | :short_units) { field.unit = "" }
+    if damage is some(:no_types | :short_types) { field.code = "" }
+  }
+}
+
 fn Site.add_record(edit self, edit rng: Rng, fields: [Field]) -> Record {
+  damage = if rng.chance(@damage_rate) { rng.choice(RowDamage.all) } else { none }
+  width = if damage == :cut_short { rng.below(fields.size) } else { fields.size }
   var values = Map<Text, Text>()
-  for field in fields { values[field.heading] = draw_value(edit rng, field) }
-  @lines.push(quoted(["DATA"] + values.values()))
-  Record { line: @lines.size, values }
+  for field in fields[..width] { values[field.heading] = draw_value(edit rng, field) }
+
+  match damage {
+    none => @add_line(edit rng, ["DATA"] + values.values(), none)
+    some(:cut_short) => @add_line(edit rng, ["DATA"] + values.values(), :wrong_width)
+    some(:too_long) => @add_line(edit rng, ["DATA"] + values.values() + ["A"], :wrong_width)
+    some(:misspelled) => {
+      @add_line(edit rng, ["DAT"] + values.values(), :unknown_line)
+      values.clear()
+    }
+  }
+
+  Record { line: @lines.size, values, has_right_width: damage is none }
+}
+
+// Any line may lose some quotes as well, which leaves its fields readable.
+fn Site.add_line(edit self, edit rng: Rng, fields: [Text], problem: Problem?) {
+  var text = quoted(fields)
+  is_misquoted = rng.chance(@damage_rate / 3.0)
+  if is_misquoted {
+    without_first_quotes = fields[0] + text[fields[0].size + 2..]
+    text = pick(edit rng, [without_first_quotes, text[..text.size - 1]])
+  }
+
+  @lines.push(text)
+  line = @lines.size
+  if is_misquoted { @damage.push(Found { line, problem: :misquoted }) }
+  if not text.is_ascii() { @damage.push(Found { line, problem: :not_ascii }) }
+
+  // A misquoted line's fields aren't counted.
+  if problem is some(found) and not (is_misquoted and found == :wrong_width) {
+    @damage.push(Found { line, problem: found })
+  }
 }
 
 // Most values fit their type, so that a row often has one fault or none.
