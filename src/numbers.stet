@@ -18,9 +18,7 @@ fn parse(text: [u8]) -> Number? {
 fn all_digits(text: [u8]) -> Bool { not text.is_empty() and text.all(byte => byte.is_digit()) }
 
 pub fn has_decimal_places(text: [u8], places: Size) -> Bool {
-  spec body = without_sign(text)
-  claim if places == 0 { result == is_digits(body) }
-  claim if places > 0 { result == has_point_at(body, body.size - places - 1) }
+  claim result == is_written_to_places(text, places)
 
   parse(text) is some(number) and number.fraction.size == places
 }
@@ -28,18 +26,7 @@ pub fn has_decimal_places(text: [u8], places: Size) -> Bool {
 // Leading zeros never count, and trailing zeros after a point always do. Those that end a whole
 // number may only be holding its place, so they count if they're needed. Zero always passes.
 pub fn has_significant_figures(text: [u8], figures: Figures) -> Bool {
-  spec body = without_sign(text)
-  claim if is_digits(body) { result == shows_figures(body, figures, may_pad: true) }
-  claim every point in 0..body.size {
-    if has_point_at(body, point) {
-      result == shows_figures(body[..point] + body[point + 1..], figures, may_pad: false)
-    }
-  }
-
-  // What isn't a number never passes.
-  claim if result {
-    is_digits(body) or any point in 0..body.size { has_point_at(body, point) }
-  }
+  claim result == is_written_to_figures(text, figures)
 
   number = parse(text) else return false
   digits = concat([number.whole, number.fraction])
@@ -57,6 +44,8 @@ fn digits_have_figures(digits: [u8], figures: Figures, may_pad: Bool) -> Bool {
 
 // As in 1.25E-3, which has two places. The one digit before the point is 0 only in zero itself.
 pub fn is_scientific(text: [u8], places: Size) -> Bool {
+  claim result == is_written_scientific(text, places)
+
   (mantissa, some(exponent)) = text.cut_in(exponent_letters) else return false
   number = parse(mantissa) else return false
   is_exponent(exponent)
@@ -67,6 +56,8 @@ pub fn is_scientific(text: [u8], places: Size) -> Bool {
 
 // A plain number of any precision, with or without an exponent.
 pub fn is_number(text: [u8]) -> Bool {
+  claim result == is_written_as_number(text)
+
   (mantissa, exponent) = text.cut_in(exponent_letters)
   if exponent is some(power) and not is_exponent(power) { return false }
   parse(mantissa) is not none
@@ -79,6 +70,50 @@ fn is_exponent(text: [u8]) -> Bool {
 }
 
 // The terms that the claims use. They share no code with the functions above.
+
+pub spec fn is_written_to_places(text: [u8], places: Int) -> Bool {
+  body = without_sign(text)
+  if places == 0 { is_digits(body) } else { has_point_at(body, body.size - places - 1) }
+}
+
+pub spec fn is_written_to_figures(text: [u8], figures: Int) -> Bool {
+  body = without_sign(text)
+  if is_digits(body) { return shows_figures(body, figures, may_pad: true) }
+  any point in 0..body.size {
+    has_point_at(body, point)
+      and shows_figures(body[..point] + body[point + 1..], figures, may_pad: false)
+  }
+}
+
+pub spec fn is_written_scientific(text: [u8], places: Int) -> Bool {
+  any letter in 0..text.size {
+    has_exponent_at(text, letter) and is_mantissa(text[..letter], places)
+  }
+}
+
+pub spec fn is_written_as_number(text: [u8]) -> Bool {
+  is_plain(text)
+    or any letter in 0..text.size { has_exponent_at(text, letter) and is_plain(text[..letter]) }
+}
+
+spec fn is_plain(text: [u8]) -> Bool {
+  body = without_sign(text)
+  is_digits(body) or any point in 0..body.size { has_point_at(body, point) }
+}
+
+// One digit, and then the places. Only zero may start with 0.
+spec fn is_mantissa(text: [u8], places: Int) -> Bool {
+  body = without_sign(text)
+  is_written_to_places(text, places)
+    and body.size == (if places == 0 { 1 } else { places + 2 })
+    and (body[0] != '0' or every byte in body { byte == '0' or byte == '.' })
+}
+
+spec fn has_exponent_at(text: [u8], letter: Int) -> Bool {
+  0 <= letter < text.size - 1
+    and text[letter] is 'E' | 'e'
+    and is_digits(text[if text[letter + 1] is '+' | '-' { letter + 2 } else { letter + 1 }..])
+}
 
 spec fn without_sign(text: [u8]) -> [u8] {
   if text.size > 0 and text[0] == '-' { text[1..] } else { text }
