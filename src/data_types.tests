@@ -24,3 +24,20 @@ expect DataType.parse(each("X", "XN", "ID", "PA", "PT", "PU", "RL")) == :text
 
 expect DataType.parse(each("", "DP", "0SF", "-1DP", "2dp", "2 DP", "99999999999999999999DP"))
   is none
+
+test "a fault says what its type requires" {
+  example = each(Example.all)
+  data_type = DataType.parse(example.code) else panic("the code is known")
+  expect data_type.describe(example.unit) == match example {
+    :whole => "a number with 0 decimal places"
+    :places => "a number with 2 decimal places"
+    :many => "a number with 10 decimal places"
+    :figures => "a number with 2 significant figures"
+    :scientific => "in scientific notation with 1 decimal place"
+    :variable | :moisture => "a number"
+    :date => `an ISO 8601 date or time in the form of its unit, "yyyy-mm-dd"`
+    :elapsed => `an elapsed time in the form of its unit, "hh:mm"`
+    :angle => "an angle in degrees:minutes:seconds"
+    :flag => "Y or N"
+  }
+}

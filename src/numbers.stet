@@ -3,7 +3,7 @@
 // A plain number is an optional minus sign and digits, with at most one point, which has digits on
 // both sides.
 
-pub type Figures = Int where it >= 1
+pub type Figures = Size where it >= 1
 
 // The digits on each side of the point. `fraction` is empty if there's no point.
 data Number { whole: [u8], fraction: [u8] }
