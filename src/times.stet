@@ -29,6 +29,7 @@ pub fn is_angle(text: Str) -> Bool {
 }
 
 fn is_date(text: Str, unit: Str) -> Bool {
+  if text.size > "yyyy-mm-dd".size { return false }
   day = match unit {
     "yyyy" => "{text}-01-01"
     "yyyy-mm" => "{text}-01"
@@ -57,8 +58,10 @@ fn is_time_of_day(text: Str, unit: Str) -> Bool {
   (clock, fraction) = text.cut('.')
   fraction_fits = match (fraction_unit, fraction) {
     (none, none) => true
-    (some(letters), some(digits)) =>
-      clock_unit == "hh:mm:ss" and is_digits(digits) and letters == "s".repeat(digits.size)
+    (some(letters), some(digits)) => clock_unit == "hh:mm:ss"
+      and is_digits(digits)
+      and letters.size == digits.size
+      and letters.bytes.all(letter => letter == 's')
     else => false
   }
 

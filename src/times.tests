@@ -20,12 +20,14 @@ test "a time of day" {
   expect is_date_time("2026-03-05T09:30:15.250", "yyyy-mm-ddThh:mm:ss.sss")
   expect not is_date_time(each("24:00", "09:60", "9:30", "009:30", "09:30:00", "09:30Z"), "hh:mm")
   expect not is_date_time(each("09:30:15", "09:30:15.25"), "hh:mm:ss.sss")
+  expect not is_date_time("09:30:15.25", "hh:mm:ss.sx")
 }
 
 test "a time with a zone" {
   unit = "yyyy-mm-ddThh:mmZ(+hh:mm)"
   expect is_date_time("2026-03-05T09:30" + each("Z", "+01:00", "-05:30"), unit)
   expect not is_date_time("2026-03-05T09:30" + each("", "+1", "+25:00"), unit)
+  expect is_date_time("09:30+01:00", "hh:mm+hh:mm") and not is_date_time("09:30", "hh:mm+hh:mm")
 }
 
 test "an elapsed time may pass a day" {
