@@ -21,14 +21,21 @@ pub data Entry {
   shown: List<SummaryColumn> = [],
 }
 
-// It has an entry for the boreholes and for each parent, and every entry has a key.
 pub type Dictionary { pub readonly entries: Map<Text, Entry> }
+  claim @entries.has(borehole_group)
+  claim every name, entry in @entries { is_usable(@entries, name, entry) }
+
+// With no key, every row would match every other. As its own parent, a row would match itself.
+spec fn is_usable(entries: Map<Text, Entry>, name: Str, entry: Entry) -> Bool {
+  entry.key.size > 0 and if entry.parent is some(parent) { entries.has(parent) and parent != name }
+}
 
 // For the boreholes' group, or a name that the dictionary itself gives.
 pub fn Dictionary.entry(self, name: Str) -> read Entry {
   from self
+  require @entries.has(name)
 
-  @entries.get(name) else panic("parse refuses a dictionary that lacks the boreholes or a parent")
+  @entries[name]
 }
 
 pub data Mistake { line: Int?, message: Text }
@@ -38,6 +45,8 @@ pub fn Mistake.describe(self) -> Text {
 }
 
 pub fn parse(text: Str) -> Dictionary {
+  claim terminates
+
   var entries = Map<Text, Entry>()
   for index, written in text.trim_prefix("\u{FEFF}").lines() {
     line = index + 1
@@ -60,7 +69,7 @@ pub fn parse(text: Str) -> Dictionary {
 
   for name, entry in entries { check_entry(entries, name, entry) }
   dictionary = Dictionary { entries }
-  for name, entry in dictionary.entries { check_summary(dictionary, name, entry) }
+  for name, _ in dictionary.entries { check_summary(dictionary, name) }
   dictionary
 }
 
@@ -110,6 +119,8 @@ fn summary_column(words: [Str], line: Int) -> SummaryColumn {
 }
 
 fn check_entry(entries: Map<Text, Entry>, name: Str, entry: Entry) {
+  claim if succeeds { is_usable(entries, name, entry) }
+
   line = entry.line
   if entry.key.is_empty() { fail Mistake { line, message: "{name} has no key" } }
   parent = entry.parent else return
@@ -117,7 +128,7 @@ fn check_entry(entries: Map<Text, Entry>, name: Str, entry: Entry) {
     fail Mistake { line, message: "{name}'s parent {parent} isn't in the dictionary" }
   }
 
-  if is_own_ancestor(entries, name) {
+  if parent == name or is_own_ancestor(entries, name) {
     fail Mistake { line, message: "{name} descends from itself" }
   }
 }
@@ -135,7 +146,10 @@ fn is_own_ancestor(entries: Map<Text, Entry>, name: Str) -> Bool {
 
 // The summary places a row by the borehole's key fields, so the link to its parent has to check
 // them.
-fn check_summary(dictionary: Dictionary, name: Str, entry: Entry) {
+fn check_summary(dictionary: Dictionary, name: Str) {
+  require dictionary.entries.has(name)
+
+  entry = dictionary.entry(name)
   if name == borehole_group { return }
   line = entry.line
   if entry.shown.is_empty() {

@@ -1,5 +1,6 @@
 // The agscheck command. Only this module reads files or prints.
-must only panic explicitly
+must not panic
+must be proved
 
 import cli
 import io

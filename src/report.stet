@@ -5,6 +5,8 @@ import ./summary
 import ./validation { Checked }
 
 pub fn write(checked: Checked, dictionary: Dictionary) -> Text {
+  claim terminates
+
   var text = ""
   if not checked.faults.is_empty() {
     text.add("Faults\n")

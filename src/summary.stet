@@ -42,6 +42,8 @@ pub fn write(checked: Checked, dictionary: Dictionary) -> Text {
 }
 
 fn summarized_groups(dictionary: Dictionary) -> List<Text> {
+  claim every name in result { dictionary.entries.has(name) }
+
   var names: List<Text> = [borehole_group]
   for name, entry in dictionary.entries {
     if not entry.shown.is_empty() { names.push_unique(name) }
@@ -101,10 +103,9 @@ fn cells(row: Row, shown: [SummaryColumn], faulty: Set<Int>) -> List<Text> {
 
 // The unit goes with each value, since a repeated group may change it.
 fn cell(row: Row, heading: Str) -> Text {
+  column = row.header.columns.first_where(column => column.heading == heading) else return "?"
   value = row.value(heading) else return "?"
   if value.is_empty() { return "-" }
-  column = row.header.columns.first_where(column => column.heading == heading)
-    else panic("a value is found by its column")
   is_format = column.data_type is some(:date_time | :elapsed_time)
   if column.unit.is_empty() or is_format { value } else { "{value} {column.unit}" }
 }

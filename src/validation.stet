@@ -9,6 +9,8 @@ import ./values
 pub data Checked { groups: Groups, faults: List<Fault> }
 
 pub fn validate(file: [u8], dictionary: Dictionary) -> Checked {
+  claim terminates
+
   var found = List<Fault>()
   gathered = groups.gather(lines.read(file, edit found), edit found)
   found.append(values.check_all(gathered))
