@@ -34,6 +34,7 @@ pub type Groups = Map<Text, Group>
 
 pub fn rows_of(groups: Groups, name: Str) -> [Row] {
   from groups
+  claim if groups.has(name) { result == groups[name].rows } else { result.is_empty() }
 
   if groups.get(name) is some(group) { group.rows } else { [] }
 }

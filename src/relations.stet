@@ -4,27 +4,54 @@ import ./faults { Fault, has_fault_at }
 import ./groups { Group, Groups, Row, rows_of }
 import ./keys { rows_match }
 
-pub fn check_all(groups: Groups, dictionary: Dictionary, edit faults: List<Fault>) {
+pub fn check_all(groups: Groups, dictionary: Dictionary) -> List<Fault> {
+  claim every line: Int {
+    has_fault_at(result, line) == is_unmatched_at(groups, dictionary, line)
+  }
+
+  var faults = List<Fault>()
   for name, group in groups {
-    if name.is_empty() { continue }  // These rows are in no group, which is a fault already.
-    entry = dictionary.entries.get(name) else {
-      message = "{name} isn't in the dictionary, so its rows aren't matched or summarized"
-      for header in group.headers { faults.push(Fault { line: header.line, message }) }
-      continue
+    invariant every line: Int {
+      has_fault_at(faults, line) == any done, checked in groups {
+        not _rest.has(done) and breaks_entry_at(groups, dictionary, done, checked, line)
+      }
     }
 
-    check_has_headings(group, entry.key, "its key", edit faults)
-    faults.append(duplicate_faults(group.rows, entry.key))
-    if entry.parent is some(parent) {
-      link = dictionary.entry(parent).key
-      others = link.filter(heading => not entry.key.has(heading))
-      check_has_headings(group, others, "its parent's key", edit faults)
-      faults.append(orphan_faults(group.rows, rows_of(groups, parent), parent, link))
-    }
+    faults.append(check_group(groups, dictionary, name, group))
   }
+
+  faults
 }
 
-fn check_has_headings(group: Group, headings: [Text], purpose: Str, edit faults: List<Fault>) {
+fn check_group(groups: Groups, dictionary: Dictionary, name: Str, group: Group) -> List<Fault> {
+  claim every line: Int {
+    has_fault_at(result, line) == breaks_entry_at(groups, dictionary, name, group, line)
+  }
+
+  if name.is_empty() { return [] }  // These rows are in no group, which is a fault already.
+  entry = dictionary.entries.get(name) else {
+    message = "{name} isn't in the dictionary, so its rows aren't matched or summarized"
+    return group.headers.map(header => Fault { line: header.line, message })
+  }
+
+  var faults = heading_faults(group, entry.key, "its key")
+  faults.append(duplicate_faults(group.rows, entry.key))
+  if entry.parent is some(parent) {
+    link = dictionary.entry(parent).key
+    others = link.filter(heading => not entry.key.has(heading))
+    faults.append(heading_faults(group, others, "its parent's key"))
+    faults.append(orphan_faults(group.rows, rows_of(groups, parent), parent, link))
+  }
+
+  faults
+}
+
+fn heading_faults(group: Group, headings: [Text], purpose: Str) -> List<Fault> {
+  claim every line: Int {
+    has_fault_at(result, line) == lacks_heading_at(group, headings, line)
+  }
+
+  var faults = List<Fault>()
   for header in group.headers {
     for heading in headings {
       if not header.columns.any(column => column.heading == heading) {
@@ -33,6 +60,8 @@ fn check_has_headings(group: Group, headings: [Text], purpose: Str, edit faults:
       }
     }
   }
+
+  faults
 }
 
 fn duplicate_faults(rows: [Row], key: [Text]) -> List<Fault> {
@@ -80,6 +109,47 @@ fn orphan_faults(children: [Row], parents: [Row], parent_name: Str, key: [Text])
 
 fn describe_key(row: Row, headings: [Text]) -> Text {
   headings.filter_map(heading => "{heading} \"{try row.value(heading)}\"").join(", ")
+}
+
+// The terms that the claims use.
+
+pub spec fn is_unmatched_at(groups: Groups, dictionary: Dictionary, line: Int) -> Bool {
+  any name, group in groups { breaks_entry_at(groups, dictionary, name, group, line) }
+}
+
+// A group is judged by its own key, and against its own parent's rows on that parent's whole key.
+pub spec fn breaks_entry_at(
+  groups: Groups,
+  dictionary: Dictionary,
+  name: Str,
+  group: Group,
+  line: Int,
+) -> Bool {
+  if name == "" { return false }
+  entry = dictionary.entries.get(name)
+    else return any header in group.headers { header.line == line }
+  lacks_heading_at(group, entry.key, line)
+    or has_duplicate_at(group.rows, entry.key, line)
+    or entry.parent is some(parent)
+      and dictionary.entries.get(parent) is some(parent_entry)
+      and (lacks_heading_at(group, parent_entry.key, line)
+        or has_orphan_at(group.rows, rows_of(groups, parent), parent_entry.key, line))
+}
+
+spec fn lacks_heading_at(group: Group, headings: [Text], line: Int) -> Bool {
+  any header in group.headers {
+    header.line == line and any heading in headings {
+      every column in header.columns { column.heading != heading }
+    }
+  }
+}
+
+spec fn has_duplicate_at(rows: [Row], key: [Text], line: Int) -> Bool {
+  any index, row in rows { row.line == line and is_duplicate(rows, index, key) }
+}
+
+spec fn has_orphan_at(children: [Row], parents: [Row], key: [Text], line: Int) -> Bool {
+  any child in children { child.line == line and is_orphan(child, parents, key) }
 }
 
 spec fn is_duplicate(rows: [Row], index: Int, key: [Text]) -> Bool {

@@ -14,6 +14,6 @@ pub fn validate(file: [u8], dictionary: Dictionary) -> Checked {
   var found = List<Fault>()
   gathered = groups.gather(lines.read(file, edit found), edit found)
   found.append(values.check_all(gathered))
-  relations.check_all(gathered, dictionary, edit found)
+  found.append(relations.check_all(gathered, dictionary))
   Checked { groups: gathered, faults: in_line_order(found) }
 }
