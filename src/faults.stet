@@ -9,6 +9,10 @@ pub fn Fault.describe(self) -> Text {
 
 // Faults in the whole file come first. Those on one line keep their order.
 pub fn in_line_order(faults: [Fault]) -> List<Fault> {
+  claim is_permutation(result, faults)
+  claim every line: Int { has_fault_at(result, line) == has_fault_at(faults, line) }
+  claim every i in 1..result.size { (result[i - 1].line else 0) <= (result[i].line else 0) }
+
   faults.sorted_by(fault => fault.line else 0)
 }
 
