@@ -1,5 +1,5 @@
 // Gathers lines into groups, and checks that each has its header and rows of the right width.
-import ./data_types { DataType }
+import ./data_types { DataType, declares }
 import ./faults { Fault }
 import ./lines { Line }
 
@@ -49,6 +49,10 @@ table Descriptor | word: Str {
 }
 
 fn descriptor_of(line: Line) -> Descriptor? {
+  claim every descriptor: Descriptor {
+    (result == descriptor) == (line.fields[0] == descriptor.word)
+  }
+
   Descriptor.all.first_where(descriptor => descriptor.word == line.fields[0])
 }
 
@@ -61,25 +65,82 @@ pub fn is_heading_name(name: Str) -> Bool {
 }
 
 pub fn gather(lines: [Line], edit faults: List<Fault>) -> Groups {
+  spec expected = split_blocks(lines)
+
+  // A group has a row for each line of data in the blocks with its name, in order, and no others.
+  claim every name: Text {
+    lines_of(rows_of(result, name)) == data_lines(expected, name)
+  }
+
+  // A row has its line's values, and its own block's header.
+  claim every _, group in result {
+    every row in group.rows {
+      any block in expected { is_row_of(row, block) }
+    }
+  }
+
   if lines.is_empty() {
     faults.push(Fault { line: none, message: "it has no groups" })
   }
 
-  var groups: Groups = Map(), start = 0
-  while start < lines.size {
-    block = first_block(lines[start..])
+  var groups: Groups = Map()
+  blocks = split_blocks(lines)
+  for index, block in blocks {
+    invariant every name: Text {
+      lines_of(rows_of(groups, name)) == data_lines(blocks[..index], name)
+    }
+
+    invariant every _, group in groups {
+      every row in group.rows {
+        any done in blocks { is_row_of(row, done) }
+      }
+    }
+
     add_block(edit groups, block, edit faults)
-    start += block.size
   }
 
   groups
 }
 
+// A block is a GROUP line, if there is one, and the lines that belong to it.
+fn split_blocks(lines: [Line]) -> List<[Line]> {
+  claim result.flat_map(block => block) == lines
+  claim every block in result { is_block(block) }
+  claim every index in 1..result.size {
+    result[index].size > 0 and is_ended_by(result[index - 1], result[index][0])
+  }
+
+  var blocks = List<[Line]>(), start = 0
+  while start < lines.size {
+    invariant 0 <= start <= lines.size and blocks.flat_map(block => block) == lines[..start]
+    invariant every block in blocks { is_block(block) }
+    invariant every index in 1..blocks.size {
+      blocks[index].size > 0 and is_ended_by(blocks[index - 1], blocks[index][0])
+    }
+
+    invariant if blocks.size > 0 and start < lines.size {
+      is_ended_by(blocks[blocks.size - 1], lines[start])
+    }
+
+    block = first_block(lines[start..])
+    blocks.push(block)
+    start += block.size
+  }
+
+  blocks
+}
+
 // Returns the lines of the first group. A second HEADING line ends it as a GROUP line does, so that
 // the rows under a damaged GROUP line aren't taken for more rows of the group above.
 fn first_block(lines: [Line]) -> [Line] {
+  require lines.size > 0
+  claim result.is_prefix_of(lines) and is_block(result)
+  claim result.size == lines.size or is_ended_by(result, lines[result.size])
+
   var has_headings = false
   for index, line in lines {
+    invariant has_headings == any earlier in lines[..index] { word_on(earlier) == "HEADING" }
+
     descriptor = descriptor_of(line)
     if descriptor == :group and index > 0 or descriptor == :headings and has_headings {
       return lines[..index]
@@ -93,6 +154,18 @@ fn first_block(lines: [Line]) -> [Line] {
 
 fn add_block(edit groups: Groups, block: [Line], edit faults: List<Fault>) {
   require block.size > 0
+  claim every name: Text {
+    lines_of(rows_of(groups, name))
+      == lines_of(rows_of(old groups, name)) + data_lines_in(block, name)
+  }
+
+  claim every name, group in groups {
+    every row in group.rows {
+      is_row_of(row, block)
+        or (old groups).get(name) is some(before)
+          and any kept in before.rows { identical(kept, row) }
+    }
+  }
 
   name = read_name(block[0], edit faults)
   edit group = groups.get_or_insert(name, Group {})
@@ -105,17 +178,31 @@ fn add_block(edit groups: Groups, block: [Line], edit faults: List<Fault>) {
   check_widths(block, edit faults)
   header = Frozen.of(read_header(block, edit faults))
   group.headers.push(header)
+  group.rows.append(read_rows(block, header))
+}
+
+fn read_rows(block: [Line], header: Frozen<Header>) -> List<Row> {
+  claim lines_of(result) == block.filter(line => is_data(line)).map(line => line.number)
+  claim every row in result {
+    row.header == header and any line in block { is_read_from(row, line) }
+  }
+
+  var rows = List<Row>()
   for line in block {
     match descriptor_of(line) {
-      some(:row) => group.rows.push(Row { line: line.number, header, values: line.fields[1..] })
+      some(:row) => rows.push(Row { line: line.number, header, values: line.fields[1..] })
       // This may have been meant as a row, so the summary has to show that one is missing.
-      none => group.rows.push(Row { line: line.number, header, values: [] })
+      none => rows.push(Row { line: line.number, header, values: [] })
       some(:group | :headings | :units | :types) => {}
     }
   }
+
+  rows
 }
 
 fn read_name(line: Line, edit faults: List<Fault>) -> Text {
+  claim result == name_on(line)
+
   if descriptor_of(line) != :group {
     message = "a GROUP line is missing here, so the rows below are in no group"
     faults.push(Fault { line: line.number, message })
@@ -178,20 +265,34 @@ fn check_widths(block: [Line], edit faults: List<Fault>) {
 
 fn read_header(block: [Line], edit faults: List<Fault>) -> Header {
   require block.size > 0
+  claim is_header_of(result, block)
 
   start = block[0].number
   var lines: List<Int> = [start]
-  for line in block[1..] {
+  for index, line in block[1..] {
+    invariant lines == [start] + header_lines(block[1..][..index])
+
     if descriptor_of(line) is some(descriptor) and descriptor != :row { lines.push(line.number) }
   }
 
   headings = first_line(block, :headings) else return Header { line: start, lines, columns: [] }
   check_headings(headings, edit faults)
 
+  Header { line: start, lines, columns: read_columns(headings, block, edit faults) }
+}
+
+fn read_columns(headings: Line, block: [Line], edit faults: List<Fault>) -> List<Column> {
+  claim are_columns_of(result, values_on(headings), block)
+
   units = line_under(headings, block, :units)
   types = line_under(headings, block, :types)
   var columns = List<Column>()
   for index in 1..headings.fields.size {
+    invariant columns.size == index - 1
+    invariant every done, column in columns {
+      is_column_of(column, done, values_on(headings), block)
+    }
+
     heading = headings.fields[index]
     unit = if units is some(line) { line.fields[index] } else { "" }
     data_type = if types is some(line) {
@@ -203,7 +304,7 @@ fn read_header(block: [Line], edit faults: List<Fault>) -> Header {
     columns.push(Column { heading, unit, data_type })
   }
 
-  Header { line: start, lines, columns }
+  columns
 }
 
 // Units or types that don't line up with the headings could belong to any column, so none is used.
@@ -241,5 +342,93 @@ fn check_headings(line: Line, edit faults: List<Fault>) {
 }
 
 fn first_line(block: [Line], wanted: Descriptor) -> read Line? {
+  claim if result is some(line) {
+    values_on(line) == fields_after(block, wanted.word)
+  } else {
+    fields_after(block, wanted.word).size == 0
+  }
+
   block.first_where(line => descriptor_of(line) == wanted)
+}
+
+// The terms that the claims use.
+
+spec fn word_on(line: Line) -> [u8] {
+  if line.fields.size > 0 { line.fields[0] } else { "" }
+}
+
+spec fn values_on(line: Line) -> [Text] {
+  if line.fields.size > 0 { line.fields[1..] } else { [] }
+}
+
+spec fn is_block(block: [Line]) -> Bool {
+  block.size > 0 and every index in 1..block.size { not is_ended_by(block[..index], block[index]) }
+}
+
+spec fn is_ended_by(block: [Line], next: Line) -> Bool {
+  word_on(next) == "GROUP"
+    or word_on(next) == "HEADING" and any line in block { word_on(line) == "HEADING" }
+}
+
+spec fn name_on(line: Line) -> [u8] {
+  if word_on(line) == "GROUP" and line.fields.size > 1 { line.fields[1] } else { "" }
+}
+
+// A line of no known kind counts as data.
+spec fn is_data(line: Line) -> Bool { word_on(line) is not "GROUP" | "HEADING" | "UNIT" | "TYPE" }
+
+spec fn lines_of(rows: [Row]) -> [Int] { rows.map(row => row.line) }
+
+spec fn data_lines(blocks: [[Line]], name: [u8]) -> [Int] {
+  last = blocks.last() else return []
+  data_lines(blocks[..blocks.size - 1], name) + data_lines_in(last, name)
+}
+
+spec fn data_lines_in(block: [Line], name: [u8]) -> [Int] {
+  if block.size == 0 or name_on(block[0]) != name { return [] }
+  block.filter(line => is_data(line)).map(line => line.number)
+}
+
+spec fn is_row_of(row: Row, block: [Line]) -> Bool {
+  is_header_of(row.header, block) and any line in block { is_read_from(row, line) }
+}
+
+spec fn is_read_from(row: Row, line: Line) -> Bool {
+  is_data(line)
+    and row.line == line.number
+    and if word_on(line) == "DATA" { row.values == values_on(line) } else { row.values.size == 0 }
+}
+
+spec fn header_lines(lines: [Line]) -> [Int] {
+  lines.filter(line => not is_data(line)).map(line => line.number)
+}
+
+spec fn is_header_of(header: Header, block: [Line]) -> Bool {
+  block.size > 0
+    and header.line == block[0].number
+    and header.lines == [header.line] + header_lines(block[1..])
+    and are_columns_of(header.columns, fields_after(block, "HEADING"), block)
+}
+
+spec fn are_columns_of(columns: [Column], headings: [Text], block: [Line]) -> Bool {
+  columns.size == headings.size
+    and every index, column in columns { is_column_of(column, index, headings, block) }
+}
+
+spec fn is_column_of(column: Column, index: Int, headings: [Text], block: [Line]) -> Bool {
+  units = fields_after(block, "UNIT")
+  codes = fields_after(block, "TYPE")
+  0 <= index < headings.size
+    and column.heading == headings[index]
+    and column.unit == (if units.size == headings.size { units[index] } else { "" })
+    and every data_type: DataType {
+      (column.data_type == data_type)
+        == (codes.size == headings.size and declares(codes[index], data_type))
+    }
+}
+
+// The other fields of the first line that starts with this word.
+spec fn fields_after(block: [Line], word: Str) -> [Text] {
+  index = block.find_where(line => word_on(line) == word) else return []
+  values_on(block[index])
 }
