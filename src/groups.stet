@@ -1,7 +1,7 @@
 // Gathers lines into groups, and checks that each has its header and rows of the right width.
 import ./data_types { DataType, declares }
-import ./faults { Fault }
-import ./lines { Line }
+import ./faults { Fault, has_fault_at }
+import ./lines { Line, are_misquotes_reported }
 
 // `data_type` is none only if the header has a fault.
 pub data Column { heading: Text, unit: Text, data_type: DataType? }
@@ -65,6 +65,9 @@ pub fn is_heading_name(name: Str) -> Bool {
 }
 
 pub fn gather(lines: [Line], edit faults: List<Fault>) -> Groups {
+  proved require are_misquotes_reported(lines, faults)
+  claim (old faults).is_prefix_of(faults)
+  claim are_rows_complete_or_faulty(result, faults)
   spec expected = split_blocks(lines)
 
   // A group has a row for each line of data in the blocks with its name, in order, and no others.
@@ -86,6 +89,9 @@ pub fn gather(lines: [Line], edit faults: List<Fault>) -> Groups {
   var groups: Groups = Map()
   blocks = split_blocks(lines)
   for index, block in blocks {
+    invariant (old faults).is_prefix_of(faults)
+    invariant are_rows_complete_or_faulty(groups, faults)
+    invariant every later in blocks { are_misquotes_reported(later, faults) }
     invariant every name: Text {
       lines_of(rows_of(groups, name)) == data_lines(blocks[..index], name)
     }
@@ -139,7 +145,7 @@ fn first_block(lines: [Line]) -> [Line] {
 
   var has_headings = false
   for index, line in lines {
-    invariant has_headings == any earlier in lines[..index] { word_on(earlier) == "HEADING" }
+    invariant has_headings == has_line(lines[..index], "HEADING")
 
     descriptor = descriptor_of(line)
     if descriptor == :group and index > 0 or descriptor == :headings and has_headings {
@@ -154,6 +160,9 @@ fn first_block(lines: [Line]) -> [Line] {
 
 fn add_block(edit groups: Groups, block: [Line], edit faults: List<Fault>) {
   require block.size > 0
+  proved require are_misquotes_reported(block, faults), are_rows_complete_or_faulty(groups, faults)
+  claim (old faults).is_prefix_of(faults)
+  claim are_rows_complete_or_faulty(groups, faults)
   claim every name: Text {
     lines_of(rows_of(groups, name))
       == lines_of(rows_of(old groups, name)) + data_lines_in(block, name)
@@ -174,11 +183,46 @@ fn add_block(edit groups: Groups, block: [Line], edit faults: List<Fault>) {
     faults.push(Fault { line: block[0].number, message })
   }
 
+  (header, rows) = read_block(block, edit faults)
+  group.headers.push(header)
+  group.rows.append(rows)
+}
+
+fn read_block(block: [Line], edit faults: List<Fault>) -> (Frozen<Header>, List<Row>) {
+  require block.size > 0
+  proved require are_misquotes_reported(block, faults)
+  claim (old faults).is_prefix_of(faults)
+  claim is_header_of(result.0, block)
+  claim lines_of(result.1) == block.filter(line => is_data(line)).map(line => line.number)
+  claim every row in result.1 { identical(row.header, result.0) and is_row_of(row, block) }
+  claim if word_on(block[0]) == "GROUP" {
+    every row in result.1 { is_faulty(row, faults) or has_typed_values(row) }
+  }
+
   check_order(block, edit faults)
   check_widths(block, edit faults)
   header = Frozen.of(read_header(block, edit faults))
-  group.headers.push(header)
-  group.rows.append(read_rows(block, header))
+  prove every line in block {
+    if not is_data(line) { header.lines.has(line.number) }
+  }
+
+  prove are_misquotes_reported(block, faults)
+  prove if word_on(block[0]) == "GROUP"
+      and every line in header.lines { not has_fault_at(faults, line) } {
+    has_line(block, "HEADING") and has_line(block, "TYPE")
+  }
+
+  prove if word_on(block[0]) == "GROUP"
+      and every line in header.lines { not has_fault_at(faults, line) } {
+    fields_after(block, "TYPE").size == header.columns.size
+  }
+
+  prove if word_on(block[0]) == "GROUP"
+      and every line in header.lines { not has_fault_at(faults, line) } {
+    every column in header.columns { column.data_type is not none }
+  }
+
+  (header, read_rows(block, header))
 }
 
 fn read_rows(block: [Line], header: Frozen<Header>) -> List<Row> {
@@ -202,6 +246,8 @@ fn read_rows(block: [Line], header: Frozen<Header>) -> List<Row> {
 
 fn read_name(line: Line, edit faults: List<Fault>) -> Text {
   claim result == name_on(line)
+  claim (old faults).is_prefix_of(faults)
+  claim result != "" or has_fault_at(faults, line.number)
 
   if descriptor_of(line) != :group {
     message = "a GROUP line is missing here, so the rows below are in no group"
@@ -224,6 +270,14 @@ fn read_name(line: Line, edit faults: List<Fault>) -> Text {
 
 fn check_order(block: [Line], edit faults: List<Fault>) {
   require block.size > 0
+  claim (old faults).is_prefix_of(faults)
+  claim if word_on(block[0]) == "GROUP" {
+    has_fault_at(faults, block[0].number) or has_line(block, "HEADING") and has_line(block, "TYPE")
+  }
+
+  claim every line in block {
+    if is_data(line) and word_on(line) != "DATA" { has_fault_at(faults, line.number) }
+  }
 
   // Without a GROUP line, the block may only be stray text, for which one fault is enough.
   is_group = descriptor_of(block[0]) == :group
@@ -251,6 +305,16 @@ fn check_order(block: [Line], edit faults: List<Fault>) {
 }
 
 fn check_widths(block: [Line], edit faults: List<Fault>) {
+  claim (old faults).is_prefix_of(faults)
+  claim if has_line(block, "HEADING") {
+    every line in block {
+      if word_on(line) is "TYPE" | "DATA"
+          and values_on(line).size != fields_after(block, "HEADING").size {
+        line.is_misquoted or has_fault_at(faults, line.number)
+      }
+    }
+  }
+
   headings = first_line(block, :headings) else return
   for line in block {
     // A misquoted line has its fault already, and its fields can't be counted for sure.
@@ -266,6 +330,8 @@ fn check_widths(block: [Line], edit faults: List<Fault>) {
 fn read_header(block: [Line], edit faults: List<Fault>) -> Header {
   require block.size > 0
   claim is_header_of(result, block)
+  claim (old faults).is_prefix_of(faults)
+  claim are_types_known_or_faulty(result.columns, block, faults)
 
   start = block[0].number
   var lines: List<Int> = [start]
@@ -283,12 +349,18 @@ fn read_header(block: [Line], edit faults: List<Fault>) -> Header {
 
 fn read_columns(headings: Line, block: [Line], edit faults: List<Fault>) -> List<Column> {
   claim are_columns_of(result, values_on(headings), block)
+  claim (old faults).is_prefix_of(faults)
+  claim are_types_known_or_faulty(result, block, faults)
 
   units = line_under(headings, block, :units)
   types = line_under(headings, block, :types)
   var columns = List<Column>()
   for index in 1..headings.fields.size {
-    invariant columns.size == index - 1
+    invariant columns.size == index - 1 and (old faults).is_prefix_of(faults)
+    invariant if types is some(line) {
+      has_fault_at(faults, line.number) or every column in columns { column.data_type is not none }
+    }
+
     invariant every done, column in columns {
       is_column_of(column, done, values_on(headings), block)
     }
@@ -326,6 +398,8 @@ fn read_type(types: Line, index: Int, heading: Str, edit faults: List<Fault>) ->
 }
 
 fn check_headings(line: Line, edit faults: List<Fault>) {
+  claim (old faults).is_prefix_of(faults)
+
   if line.fields.size == 1 {
     faults.push(Fault { line: line.number, message: "the HEADING line has no headings" })
   }
@@ -353,6 +427,43 @@ fn first_line(block: [Line], wanted: Descriptor) -> read Line? {
 
 // The terms that the claims use.
 
+// A fault in the header counts, since the row's values may be misread or unchecked.
+pub spec fn is_faulty(row: Row, faults: [Fault]) -> Bool {
+  has_fault_at(faults, row.line) or any line in row.header.lines { has_fault_at(faults, line) }
+}
+
+// The later checks pass over a row that isn't complete, so it has to have a fault already.
+pub spec fn are_rows_complete_or_faulty(groups: Groups, faults: [Fault]) -> Bool {
+  every name, group in groups {
+    every row in group.rows {
+      is_faulty(row, faults) or name != "" and is_complete(row, group)
+    }
+  }
+}
+
+pub spec fn is_complete(row: Row, group: Group) -> Bool {
+  (any header in group.headers { identical(header, row.header) })
+    and row.header.lines.has(row.header.line)
+    and has_typed_values(row)
+}
+
+spec fn has_typed_values(row: Row) -> Bool {
+  row.values.size == row.header.columns.size
+    and every column in row.header.columns { column.data_type is not none }
+}
+
+spec fn are_types_known_or_faulty(columns: [Column], block: [Line], faults: [Fault]) -> Bool {
+  fields_after(block, "TYPE").size != columns.size
+    or (every column in columns { column.data_type is not none })
+    or any line in block {
+      word_on(line) == "TYPE" and has_fault_at(faults, line.number)
+    }
+}
+
+spec fn has_line(block: [Line], word: Str) -> Bool {
+  any line in block { word_on(line) == word }
+}
+
 spec fn word_on(line: Line) -> [u8] {
   if line.fields.size > 0 { line.fields[0] } else { "" }
 }
@@ -366,8 +477,7 @@ spec fn is_block(block: [Line]) -> Bool {
 }
 
 spec fn is_ended_by(block: [Line], next: Line) -> Bool {
-  word_on(next) == "GROUP"
-    or word_on(next) == "HEADING" and any line in block { word_on(line) == "HEADING" }
+  word_on(next) == "GROUP" or word_on(next) == "HEADING" and has_line(block, "HEADING")
 }
 
 spec fn name_on(line: Line) -> [u8] {

@@ -1,5 +1,5 @@
 // Splits a file into lines, and each line into its quoted, comma-separated fields.
-import ./faults { Fault }
+import ./faults { Fault, has_fault_at }
 
 // If a line is misquoted, its fields are a best guess.
 pub data Line { number: Int, fields: List<Text>, is_misquoted: Bool } where fields.size > 0
@@ -15,6 +15,9 @@ data Field { value: Text, misquote: Misquote?, rest: Str? }
 
 // Returns the lines that aren't blank.
 pub fn read(file: [u8], edit faults: List<Fault>) -> List<Line> {
+  claim (old faults).is_prefix_of(faults)
+  claim are_misquotes_reported(result, faults)
+
   text = decode(file, edit faults)
   check_line_endings(text, edit faults)
 
@@ -58,6 +61,11 @@ fn check_characters(line: Str, number: Int, edit faults: List<Fault>) {
 
 // Reports only the line's first misquoted field, since the others often follow from it.
 fn split_fields(line: Str, number: Int, edit faults: List<Fault>) -> Line {
+  claim (old faults).is_prefix_of(faults)
+  claim result.number == number
+  claim result.is_misquoted == (faults.size > (old faults).size)
+  claim every fault in faults[(old faults).size..] { fault.line == number }
+
   var fields = List<Text>(), is_misquoted = false, unread = line
   loop {
     Field { value, misquote, rest } = read_field(unread)
@@ -90,5 +98,11 @@ fn read_field(text: Str) -> Field {
 
     value.push('"')
     if unread.strip_prefix(`"`) is some(later) { unread = later } else { misquote = :stray_quote }
+  }
+}
+
+pub spec fn are_misquotes_reported(lines: [Line], faults: [Fault]) -> Bool {
+  every line in lines {
+    if line.is_misquoted { has_fault_at(faults, line.number) }
   }
 }

@@ -1,7 +1,7 @@
 // Runs every check on a file.
 import ./dictionary { Dictionary }
 import ./faults { Fault, has_fault_at, in_line_order }
-import ./groups { Groups }
+import ./groups { Groups, are_rows_complete_or_faulty }
 import ./lines
 import ./relations { is_unmatched_at }
 import ./values { has_bad_value_at }
@@ -37,6 +37,8 @@ pub fn validate(file: [u8], dictionary: Dictionary) -> Checked {
 }
 
 fn check_syntax(file: [u8]) -> Checked {
+  claim are_rows_complete_or_faulty(result.groups, result.faults)
+
   var found = List<Fault>()
   gathered = groups.gather(lines.read(file, edit found), edit found)
   Checked { groups: gathered, faults: found }
