@@ -1,7 +1,9 @@
 // Runs every check on a file.
+import ./data_types { fits }
 import ./dictionary { Dictionary }
 import ./faults { Fault, has_fault_at, in_line_order }
-import ./groups { Groups, are_rows_complete_or_faulty }
+import ./groups { Group, Groups, Row, is_complete, are_rows_complete_or_faulty, is_faulty, rows_of }
+import ./keys { rows_match }
 import ./lines
 import ./relations { is_unmatched_at }
 import ./values { has_bad_value_at }
@@ -10,6 +12,14 @@ pub data Checked { groups: Groups, faults: List<Fault> }
 
 pub fn validate(file: [u8], dictionary: Dictionary) -> Checked {
   claim terminates
+
+  // No bad row reaches the client unreported, however the file is damaged.
+  claim every name, group in result.groups {
+    every index, row in group.rows {
+      is_faulty(row, result.faults) or is_sound(result.groups, dictionary, name, index)
+    }
+  }
+
   spec syntax = check_syntax(file)
   claim identical(result.groups, syntax.groups)
 
@@ -33,6 +43,7 @@ pub fn validate(file: [u8], dictionary: Dictionary) -> Checked {
   checked.faults.append(values.check_all(checked.groups))
   checked.faults.append(relations.check_all(checked.groups, dictionary))
   checked.faults = in_line_order(checked.faults)
+  proof unreported_rows_are_sound(checked.groups, dictionary, syntax.faults, checked.faults)
   checked
 }
 
@@ -42,4 +53,102 @@ fn check_syntax(file: [u8]) -> Checked {
   var found = List<Fault>()
   gathered = groups.gather(lines.read(file, edit found), edit found)
   Checked { groups: gathered, faults: found }
+}
+
+// What a client may take for granted of a row that has no fault. It's written from the spec, and
+// makes no exception for a row that a check passes over.
+spec fn is_sound(groups: Groups, dictionary: Dictionary, name: Str, index: Int) -> Bool {
+  rows = rows_of(groups, name)
+  row = rows.get(index) else return false
+  entry = dictionary.entries.get(name) else return false
+  has_valid_values(row)
+    and (every heading in entry.key { row.value(heading) is not none })
+    and (every other in 0..rows.size {
+      other == index or not rows_match(row, rows[other], entry.key)
+    })
+    and if entry.parent is some(parent) {
+      dictionary.entries.get(parent) is some(parent_entry)
+        and any candidate in rows_of(groups, parent) {
+          rows_match(row, candidate, parent_entry.key)
+        }
+    }
+}
+
+spec fn has_valid_values(row: Row) -> Bool {
+  row.values.size == row.header.columns.size and every index, column in row.header.columns {
+    column.data_type is some(data_type) and fits(row.values[index], data_type, column.unit)
+  }
+}
+
+proof fn unreported_rows_are_sound(
+  groups: Groups,
+  dictionary: Dictionary,
+  syntax: [Fault],
+  faults: [Fault],
+) {
+  require are_rows_complete_or_faulty(groups, syntax)
+  require every line: Int {
+    has_fault_at(faults, line)
+      == (has_fault_at(syntax, line)
+        or has_bad_value_at(groups, line)
+        or is_unmatched_at(groups, dictionary, line))
+  }
+
+  claim every name, group in groups {
+    every index, row in group.rows {
+      is_faulty(row, faults) or is_sound(groups, dictionary, name, index)
+    }
+  }
+
+  prove every name, group in groups {
+    every index, row in group.rows {
+      if not is_faulty(row, faults) { is_sound(groups, dictionary, name, index) }
+    }
+  } by {
+    prove not is_faulty(row, syntax)
+    prove name != "" and is_complete(row, group)
+    prove not has_bad_value_at(groups, row.line)
+    prove not is_unmatched_at(groups, dictionary, row.line)
+    prove not is_unmatched_at(groups, dictionary, row.header.line)
+    passing_row_is_sound(groups, dictionary, name, group, index)
+  }
+}
+
+proof fn passing_row_is_sound(
+  groups: Groups,
+  dictionary: Dictionary,
+  name: Text,
+  group: Group,
+  index: Int,
+) {
+  require groups.has(name) and identical(groups[name], group) and 0 <= index < group.rows.size
+
+  spec row = group.rows[index]
+
+  require name != "" and is_complete(row, group)
+  require not has_bad_value_at(groups, row.line)
+  require not is_unmatched_at(groups, dictionary, row.line)
+  require not is_unmatched_at(groups, dictionary, row.header.line)
+
+  claim is_sound(groups, dictionary, name, index)
+
+  prove not values.has_bad_value(row)
+  prove every i in 0..row.values.size { not values.is_bad_value(row, i) }
+  prove has_valid_values(row)
+  prove not relations.breaks_entry_at(groups, dictionary, name, group, row.line)
+  prove not relations.breaks_entry_at(groups, dictionary, name, group, row.header.line)
+  prove dictionary.entries.has(name)
+  spec entry = dictionary.entries[name]
+  prove every heading in entry.key { row.value(heading) is not none }
+  prove every other in 0..group.rows.size {
+    other == index or not rows_match(row, group.rows[other], entry.key)
+  }
+
+  if entry.parent is some(parent) {
+    prove dictionary.entries.has(parent)
+    prove every heading in dictionary.entries[parent].key { row.value(heading) is not none }
+    prove any candidate in rows_of(groups, parent) {
+      rows_match(row, candidate, dictionary.entries[parent].key)
+    }
+  }
 }

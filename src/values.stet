@@ -67,7 +67,7 @@ pub spec fn has_bad_value(row: Row) -> Bool {
   any index in 0..row.values.size { is_bad_value(row, index) }
 }
 
-spec fn is_bad_value(row: Row, index: Int) -> Bool {
+pub spec fn is_bad_value(row: Row, index: Int) -> Bool {
   columns = row.header.columns
   0 <= index < row.values.size
     and row.values.size == columns.size
