@@ -27,6 +27,27 @@ fn report_error(exit_code: u8, message: Str) -> u8 {
 }
 
 fn main() -> u8 {
+  // The report is of the file that was checked, and the exit code is 0 only if that has no faults.
+  claim before report.write(checked, rules) {
+    any validation.validate(_, used) returned found {
+      identical(found, checked) and identical(used, rules)
+    }
+  }
+
+  claim before validation.validate(file, _) {
+    any io.read(_, _) returned bytes { bytes == file }
+  }
+
+  claim if result != 3 {
+    after validation.validate(_, _) returned _ {
+      any report.write(_, _) returned text { io.printed() == text.bytes }
+    }
+  }
+
+  claim every validation.validate(_, _) returned checked {
+    result == 3 or result == if checked.faults.is_empty() { 0 } else { 1 }
+  }
+
   options = cli.read<Options>("agscheck") catch e { return cli.report(e) }
   rules = dictionary.parse(io.read_text(options.dictionary.path())) catch e {
     return report_error(exit_not_checked, match e {

@@ -3,34 +3,58 @@ import printf
 import unicode
 import ./dictionary { Dictionary, SummaryColumn }
 import ./groups { Row }
+import ./keys { Key }
 import ./layout { Listed, Listing, Part }
 import ./validation { Checked }
 
 const faulty_mark = "!"
+const unplaced_heading = "Rows that match no borehole\n"
 
 pub fn write(checked: Checked, dictionary: Dictionary) -> Text {
+  claim result
+    == layout.arrange(checked, dictionary).flat_map(part => write_part(part).into_bytes())
+
   var text = ""
   for part in layout.arrange(checked, dictionary) { text.add(write_part(part)) }
   text
 }
 
 fn write_part(part: Part) -> Text {
+  // A listing is left out only if it has no rows.
+  spec with_rows = part.listings.filter(listing => not listing.rows.is_empty())
+  claim if part.borehole is some(key) {
+    result == write_heading(key).bytes + write_listings(part.listings).bytes + "\n".bytes
+  } else if with_rows.size > 0 {
+    result
+      == unplaced_heading.bytes
+        + with_rows.flat_map(listing => write_listing(listing).into_bytes())
+        + "\n".bytes
+  }
+
   if part.borehole is some(key) {
-    name = printf.replace_control_chars(key.join(", "))
-    return "Borehole {name}\n{write_listings(part.listings)}\n"
+    return "{write_heading(key)}{write_listings(part.listings)}\n"
   }
 
   listings = part.listings.filter(listing => not listing.rows.is_empty())
-  if listings.is_empty() { "" } else { "Rows that match no borehole\n{write_listings(listings)}\n" }
+  if listings.is_empty() { "" } else { "{unplaced_heading}{write_listings(listings)}\n" }
+}
+
+fn write_heading(borehole: Key) -> Text {
+  "Borehole {printf.replace_control_chars(borehole.join(", "))}\n"
 }
 
 fn write_listings(listings: [Listing]) -> Text {
+  claim result == listings.flat_map(listing => write_listing(listing).into_bytes())
+
   var text = ""
   for listing in listings { text.add(write_listing(listing)) }
   text
 }
 
 fn write_listing(listing: Listing) -> Text {
+  claim listing.rows.is_empty()
+    or result.ends_with(unicode.format_table(table_of(listing), [:left, :right]))
+
   title = printf.replace_control_chars(listing.title)
   if listing.rows.is_empty() { return "  {title}: none\n" }
   "  {title}\n{unicode.format_table(table_of(listing), [:left, :right])}"

@@ -26,5 +26,11 @@ expect_text out "line 1: field 2 isn't in double quotes"
 expect_exit 2 "$PROGRAM" -d dictionary missing
 expect_text err 'no such file or folder'
 
+# A report that's lost mustn't look like a verdict on the file.
+if [ -w /dev/full ]; then
+  expect_exit 3 sh -c '"$PROGRAM" -d dictionary faulty.ags > /dev/full'
+  expect_text err 'the report is incomplete'
+fi
+
 expect_exit 0 "$PROGRAM" --help
 expect_text out usage
