@@ -40,3 +40,54 @@ test "an angle" {
   expect is_angle(each("51:28:52.498", "-0:07:39", "179:59:59"))
   expect not is_angle(each("51:60:00", "51:28:60", "51:28", "51.48", "51:28:52.", "--1:00:00"))
 }
+
+test "just the days of the calendar pass" {
+  for (year, february) in [(1900, 28), (2000, 29), (2023, 28), (2024, 29)] {
+    lengths = [0, 31, february, 31, 30, 31, 30, 31, 31, 30, 31, 30, 31, 0]
+    for month, length in lengths {
+      expect is_date_time("{year}-{month.zero_pad(2)}", "yyyy-mm") == (length > 0)
+      for day in 0..=32 {
+        date = "{year}-{month.zero_pad(2)}-{day.zero_pad(2)}"
+        expect is_date_time(date, "yyyy-mm-dd") == (1 <= day <= length)
+      }
+    }
+  }
+}
+
+test "each part of a time or an angle has its own limit" {
+  for number in 0..100 {
+    part = number.zero_pad(2)
+    expect is_date_time("{part}:00:00", "hh:mm:ss") == (number < 24)
+    expect is_elapsed_time("{part}:00:00", "hh:mm:ss") and is_angle("{part}:00:00")
+    for text in ["00:{part}:00", "00:00:{part}"] {
+      expect is_date_time(text, "hh:mm:ss") == (number < 60)
+      expect is_elapsed_time(text, "hh:mm:ss") == (number < 60)
+      expect is_angle(text) == (number < 60)
+    }
+  }
+}
+
+table Form  | unit: Str                          | text: Str {
+  year      | "yyyy"                             | "2026"
+  month     | "yyyy-mm"                          | "2026-03"
+  day       | "yyyy-mm-dd"                       | "2026-03-05"
+  minute    | "hh:mm"                            | "09:30"
+  universal | "yyyy-mm-ddThh:mmZ"                | "2026-03-05T09:30Z"
+  full      | "yyyy-mm-ddThh:mm:ss.sssZ(+hh:mm)" | "2026-03-05T09:30:15.250+01:00"
+}
+
+test "a date or a time fails with any one character lost, added or garbled" {
+  form = each(Form.all)
+  expect is_date_time(form.text, form.unit)
+  for index in 0..=form.text.size {
+    (before, after) = (form.text[..index], form.text[index..])
+    for extra in ["0", " ", "-", "+", ":", "x"] {
+      expect not is_date_time("{before}{extra}{after}", form.unit)
+    }
+
+    if after.is_empty() { continue }
+    for wrong in ["", " ", "x", "/"] {
+      expect not is_date_time("{before}{wrong}{after[1..]}", form.unit)
+    }
+  }
+}
