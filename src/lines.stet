@@ -20,9 +20,29 @@ pub fn read(file: [u8], edit faults: List<Fault>) -> List<Line> {
 
   text = decode(file, edit faults)
   check_line_endings(text, edit faults)
+  number_lines(text.lines(), edit faults)
+}
+
+fn number_lines(texts: [Str], edit faults: List<Fault>) -> List<Line> {
+  claim (old faults).is_prefix_of(faults)
+  claim are_misquotes_reported(result, faults)
+
+  // Damage to one line doesn't lose or renumber another, or put a fault on it.
+  claim result.map(line => line.number)
+    == range_list(0, texts.size)
+      .filter(index => not texts[index].is_blank())
+      .map(index => index + 1)
+  claim every fault in faults[(old faults).size..] {
+    fault.line is some(number)
+      and 1 <= number <= texts.size
+      and (not is_printable(texts[number - 1])
+        or any line in result { line.number == number and line.is_misquoted })
+  }
+
+  claim every index, text in texts { is_printable(text) or has_fault_at(faults, index + 1) }
 
   var lines = List<Line>()
-  for index, line in text.lines() {
+  for index, line in texts {
     number = index + 1
     check_characters(line, number, edit faults)
     if not line.is_blank() { lines.push(split_fields(line, number, edit faults)) }
@@ -53,6 +73,10 @@ fn check_line_endings(text: Str, edit faults: List<Fault>) {
 }
 
 fn check_characters(line: Str, number: Int, edit faults: List<Fault>) {
+  claim (old faults).is_prefix_of(faults)
+  claim faults.size == (old faults).size + if is_printable(line) { 0 } else { 1 }
+  claim is_printable(line) or faults[faults.size - 1].line == number
+
   // Everything before the first such byte is ASCII, so its index is also its column.
   index = line.bytes.find_where(byte => byte is not ' '..='~' | '\t') else return
   problem = if line[index] < 128 { "is a control character" } else { "isn't ASCII" }
@@ -105,4 +129,8 @@ pub spec fn are_misquotes_reported(lines: [Line], faults: [Fault]) -> Bool {
   every line in lines {
     if line.is_misquoted { has_fault_at(faults, line.number) }
   }
+}
+
+spec fn is_printable(text: [u8]) -> Bool {
+  every byte in text { byte == 9 or 32 <= byte <= 126 }
 }
