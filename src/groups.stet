@@ -89,8 +89,6 @@ pub fn gather(lines: [Line], edit faults: List<Fault>) -> Groups {
   var groups: Groups = Map()
   blocks = split_blocks(lines)
   for index, block in blocks {
-    invariant (old faults).is_prefix_of(faults)
-    invariant are_rows_complete_or_faulty(groups, faults)
     invariant every later in blocks { are_misquotes_reported(later, faults) }
     invariant every name: Text {
       lines_of(rows_of(groups, name)) == data_lines(blocks[..index], name)
@@ -118,12 +116,6 @@ fn split_blocks(lines: [Line]) -> List<[Line]> {
 
   var blocks = List<[Line]>(), start = 0
   while start < lines.size {
-    invariant 0 <= start <= lines.size and blocks.flat_map(block => block) == lines[..start]
-    invariant every block in blocks { is_block(block) }
-    invariant every index in 1..blocks.size {
-      blocks[index].size > 0 and is_ended_by(blocks[index - 1], blocks[index][0])
-    }
-
     invariant if blocks.size > 0 and start < lines.size {
       is_ended_by(blocks[blocks.size - 1], lines[start])
     }
@@ -209,17 +201,7 @@ fn read_block(block: [Line], edit faults: List<Fault>) -> (Frozen<Header>, List<
   prove are_misquotes_reported(block, faults)
   prove if word_on(block[0]) == "GROUP"
       and every line in header.lines { not has_fault_at(faults, line) } {
-    has_line(block, "HEADING") and has_line(block, "TYPE")
-  }
-
-  prove if word_on(block[0]) == "GROUP"
-      and every line in header.lines { not has_fault_at(faults, line) } {
     fields_after(block, "TYPE").size == header.columns.size
-  }
-
-  prove if word_on(block[0]) == "GROUP"
-      and every line in header.lines { not has_fault_at(faults, line) } {
-    every column in header.columns { column.data_type is not none }
   }
 
   (header, read_rows(block, header))

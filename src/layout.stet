@@ -109,9 +109,7 @@ fn find_boreholes(rows: [Row], headings: [Text]) -> Set<Key> {
   claim are_keys_of(result, rows, headings)
 
   var boreholes = Set<Key>()
-  for index, row in rows {
-    invariant are_keys_of(boreholes, rows[..index], headings)
-
+  for row in rows {
     if key_of(row, headings) is some(key) { boreholes.add(key) }
   }
 

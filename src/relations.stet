@@ -118,7 +118,7 @@ pub spec fn is_unmatched_at(groups: Groups, dictionary: Dictionary, line: Int) -
 }
 
 // A group is judged by its own key, and against its own parent's rows on that parent's whole key.
-pub spec fn breaks_entry_at(
+spec fn breaks_entry_at(
   groups: Groups,
   dictionary: Dictionary,
   name: Str,

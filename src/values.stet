@@ -59,15 +59,15 @@ pub spec fn has_bad_value_at(groups: Groups, line: Int) -> Bool {
   any _, group in groups { has_bad_row_at(group.rows, line) }
 }
 
-pub spec fn has_bad_row_at(rows: [Row], line: Int) -> Bool {
+spec fn has_bad_row_at(rows: [Row], line: Int) -> Bool {
   any row in rows { row.line == line and has_bad_value(row) }
 }
 
-pub spec fn has_bad_value(row: Row) -> Bool {
+spec fn has_bad_value(row: Row) -> Bool {
   any index in 0..row.values.size { is_bad_value(row, index) }
 }
 
-pub spec fn is_bad_value(row: Row, index: Int) -> Bool {
+spec fn is_bad_value(row: Row, index: Int) -> Bool {
   columns = row.header.columns
   0 <= index < row.values.size
     and row.values.size == columns.size
