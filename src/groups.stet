@@ -177,7 +177,9 @@ fn add_block(edit groups: Groups, block: [Line], edit faults: List<Fault>) {
 
   (header, rows) = read_block(block, edit faults)
   group.headers.push(header)
-  group.rows.append(rows)
+
+  // Appending to an empty list would hold a large group's rows twice.
+  if group.rows.is_empty() { group.rows = rows } else { group.rows.append(rows) }
 }
 
 fn read_block(block: [Line], edit faults: List<Fault>) -> (Frozen<Header>, List<Row>) {
