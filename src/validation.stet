@@ -50,6 +50,14 @@ pub fn validate(file: [u8], dictionary: Dictionary) -> Checked {
 fn check_syntax(file: [u8]) -> Checked {
   claim are_rows_complete_or_faulty(result.groups, result.faults)
 
+  // The groups are gathered from all of the file's lines.
+  claim before lines.read(bytes, _) { bytes == file }
+  claim before groups.gather(given, _) {
+    any lines.read(_, _) returned all { identical(given, all) }
+  }
+
+  claim any groups.gather(_, _) returned gathered { identical(result.groups, gathered) }
+
   var found = List<Fault>()
   gathered = groups.gather(lines.read(file, edit found), edit found)
   Checked { groups: gathered, faults: found }
