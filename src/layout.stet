@@ -56,13 +56,11 @@ pub fn arrange(checked: Checked, dictionary: Dictionary) -> List<Part> {
       invariant every listing in listings { is_listing_for(listing, place, checked, headings) }
 
       found: List<Listed> = if sections[index].get(place) is some(rows) { copy rows } else { [] }
-      spec group = rows_of(checked.groups, name)
+      prove rows_in(found) == rows_of(checked.groups, name)
+        .filter(row => belongs_under(row, place, borehole_rows, headings))
       prove identical(found, rows_at(sections[index], place))
-      prove rows_in(found) == group.filter(row => is_placed_at(row, place, headings, boreholes))
-      prove rows_in(found)
-        == group.filter(row => belongs_under(row, place, borehole_rows, headings))
-      prove every listed in found { is_marked_by(listed, faulty) }
-      prove are_marked_by(found, checked.faults)
+        and are_marked_by(found, checked.faults)
+
       entry = dictionary.entry(name)
       listing = Listing {
         group: name,
