@@ -67,3 +67,24 @@ test "a group is shown only if its rows are tied to a borehole" {
   expect mistake_in(loca + "group GEOL\nparent LOCA\nkey GEOL_TOP\ntitle Soil")
     == "line 3: GEOL has a title, but shows no columns"
 }
+
+type KeySize = Int where 1 <= it <= 20
+
+// `parent` chooses among the groups above, so there's no cycle.
+data Drawn { key_size: KeySize, parent: u8? }
+
+test "each group keeps its own parent and its whole key" (drawn: List<Drawn>) {
+  var text: Text = loca, names: List<Text> = ["LOCA"], expected = List<(Text?, List<Text>)>()
+  for index, group in drawn {
+    key = List.filled_by(group.key_size, field => "K{field}_{index}")
+    parent = group.parent.map(choice => copy names[Int(choice) % names.size])
+    text.add("group G{index}\nkey {key.join(" ")}\n")
+    if parent is some(name) { text.add("parent {name}\n") }
+    names.push("G{index}")
+    expected.push((parent, key))
+  }
+
+  entries = parse(text).entries
+  expect entries.keys() == names
+  expect names[1..].map(name => (entries[name].parent, entries[name].key)) == expected
+}

@@ -86,3 +86,14 @@ test "rows whose GROUP line is missing don't join the group above" {
     == ["line 7: a GROUP line is missing here, so the rows below are in no group"]
   expect groups_in(file)["LOCA"].rows.size == 1
 }
+
+test "a group's name has up to 4 characters, and a heading up to 9" {
+  for size in 0..=10 {
+    expect is_group_name("A".repeat(size)) == (1 <= size <= 4)
+    expect is_heading_name("A".repeat(size)) == (1 <= size <= 9)
+  }
+
+  expect is_group_name("AZ09") and is_heading_name("AZ_09") and not is_group_name("A_")
+  name = each("a", "A ", "A-", "@", "[", "/", ":")
+  expect not is_group_name(name) and not is_heading_name(name)
+}

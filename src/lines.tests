@@ -66,3 +66,14 @@ test "only printable ASCII and tabs are allowed" {
 test "bytes that aren't UTF-8 stay different from each other" {
   expect fields_of(['"', 0xE8, '"', ',', '"', 0xE9, '"']) == ["è", "é"]
 }
+
+test "every short line has a fault unless it's exactly what its fields would be written as" {
+  var texts: List<Text> = [""]
+  for _ in 0..6 {
+    texts = texts.flat_map(text => Piece.all.map(piece => text + piece.text))
+    for text in texts.filter(text => not text.is_blank()) {
+      rewritten = fields_of(text).map(value => "\"{value.replace(`"`, `""`)}\"").join(",")
+      expect faults_in(text + "\r\n").is_empty() == (rewritten == text)
+    }
+  }
+}
