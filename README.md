@@ -81,17 +81,37 @@ FILE folder, and a file that passes here may still fail a client's full check.
 The whole file is held in memory. One of 4 million rows (115 MB) took 6 seconds and 1.4 GB.
 
 ## What's proved
-- Given a group's rows and key, a row gets a duplicate fault exactly when another row matches it in
-  every key field.
-- Given a group's rows and its parent's, a row that has all the parent's key fields gets an orphan
-  fault exactly when no one parent row matches it in all of them.
-- The checks for nDP and nSF accept exactly the numbers that are written with that precision.
-  Zero counts as having any number of significant figures.
-- The cells for a row of the summary start with `!` exactly when a fault was found on its line or one
-  of its header's.
-- No index or lookup in the program's own code can fail on any input, apart from two lookups that are
-  checked at run time.
+These hold for any file and any dictionary that's accepted. The proofs start from the file's lines
+as they're split into fields, and from the dictionary as it's read.
 
-The rest is only tested: reading lines, groups and the dictionary, giving each check the right rows,
-key and type, the other data types, placing rows under their boreholes, and printing. The tests
-compare whole reports with a simple model's, and run damaged and random files.
+- **A row with no fault is sound.** If neither its line nor its header has a fault, it has a value
+  for each column, and each value fits its column's type. It has all its key fields, and no other
+  row of its group matches it in all of them. If its group has a parent, one of that parent's rows
+  matches it on the parent's whole key.
+- **No false alarms.** Syntax aside, a line has a fault exactly when its row has a
+  value that doesn't fit, is a duplicate by its group's own key or has no such parent row, or when
+  it starts a group that lacks a key's heading or isn't in the dictionary.
+- **Precision.** A column has the type that its code on the TYPE line declares. nDP, nSF and nSCI
+  accept exactly the numbers that are written with that precision, and U and MC any number. Zero
+  counts as having any number of significant figures, and an empty value fits every type.
+- **No row is lost.** Each DATA line becomes one row of its group, with that line's values. The
+  summary lists each row of a summarized group once, under the borehole that it matches, or else
+  among the rows that match none.
+- **A listed row is marked `!`** exactly when one of the printed faults is on its line or in its
+  header.
+- **Every fault that's found is printed.** Once a file has been checked, the exit code is 0 if it
+  has no faults and 1 if it has any, unless it's 3, for lost output.
+- **No input crashes the program,** short of running out of memory, or makes the checks or the
+  report loop forever.
+
+Where the proofs stop, these are only tested:
+- Reading the dictionary's text, and splitting the file into lines and fields.
+- That each mistake in syntax is reported, and that sound syntax never is. The proofs only show that
+  a row which can't be checked has a fault.
+- Which dates, times and angles are valid. The proofs only show that DT, T and DMS get those checks.
+- The wording of each fault, including the line numbers in it, and the order of faults and of rows.
+- The text of the summary's headings and values, and its alignment, which a library does.
+
+No rule is left to a check at run time. The tests compare whole reports with two plain models. One of
+them draws the dictionary, the columns, their types and damage to the lines at random. Other tests run
+damaged and random files, and one of 200,000 rows.
