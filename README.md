@@ -105,13 +105,15 @@ as they're split into fields, and from the dictionary as it's read.
   report loop forever.
 
 Where the proofs stop, these are only tested:
-- Reading the dictionary's text, and splitting the file into lines and fields.
+- Opening the files that the command names, reading the dictionary's text, and splitting the file
+  into lines and fields.
 - That each mistake in syntax is reported, and that sound syntax never is. The proofs only show that
   a row which can't be checked has a fault.
 - Which dates, times and angles are valid. The proofs only show that DT, T and DMS get those checks.
-- The wording of each fault, including the line numbers in it, and the order of faults and of rows.
+- The text that's printed for each fault, including its line number, and the order of faults and
+  of rows.
 - The text of the summary's headings and values, and its alignment, which a library does.
 
-No rule is left to a check at run time. The tests compare whole reports with two plain models. One of
-them draws the dictionary, the columns, their types and damage to the lines at random. Other tests run
-damaged and random files, and one of 200,000 rows.
+No rule is left to a check at run time. The tests compare whole reports with two plain models. One
+of them draws the dictionary, the columns, their types and damage to the lines at random. Other
+tests run damaged and random files, and one of 200,000 rows.
