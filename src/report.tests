@@ -153,3 +153,19 @@ test "a damaged file still gets a report" (damage: List<(u16, u8?)>, cut_at: u16
 test "any bytes at all get a report" (file: List<u8>) {
   expect report_on(file).ends_with(" found.\n")
 }
+
+fn marked_lines(report: Str) -> List<Int> {
+  listed_rows(report).filter(row => row.is_marked).map(row => row.line)
+}
+
+test "a row that the end of the file cuts short is marked, even if its quotes pair up" {
+  // The description on line 21 was `MADE GROUND with 6" cobbles`.
+  file = clean_file.cut_bytes(`" cobbles`).0
+  expect marked_lines(report_on(file)) == [21]
+}
+
+test "among lines that end with CR LF, each row that doesn't is reported and marked" {
+  report = report_on(clean_file.replace("SOIL\"\r", "SOIL\"").replace("CHALK\"\r", "CHALK\""))
+  expect reported_lines(report) == Set.of([18, 20])
+  expect marked_lines(report) == [18, 20]
+}
