@@ -1,4 +1,5 @@
 // Tests of whole reports: against a model of the spec, and on damaged files.
+import random
 import ./dictionary as dictionaries
 import ./helpers { ags }
 import ./validation as validating
@@ -168,4 +169,41 @@ test "among lines that end with CR LF, each row that doesn't is reported and mar
   report = report_on(clean_file.replace("SOIL\"\r", "SOIL\"").replace("CHALK\"\r", "CHALK\""))
   expect reported_lines(report) == Set.of([18, 20])
   expect marked_lines(report) == [18, 20]
+}
+
+// Goes by the file's own bytes, and not by the faults that were found.
+fn expect_unmarked_rows_intact(file: [u8]) {
+  rules = dictionaries.parse(site_dictionary.utf8_lossy())
+  checked = validating.validate(file, rules)
+  rows = checked.groups.values().flat_map(group => group.rows)
+  lines = file.split_inclusive('\n')
+
+  // A file that was saved with LF throughout has a fault, but its rows are whole.
+  ending = if file.contains("\r\n") { "\r\n" } else { "\n" }
+  for listed in listed_rows(write(checked, rules)).filter(row => not row.is_marked) {
+    row = rows.first_where(row => row.line == listed.line) else panic("a listed row was read")
+    fields = row.values.map(value => ",\"{value.replace(`"`, `""`)}\"").join("")
+    expect lines[row.line - 1].utf8_lossy() == "\"DATA\"{fields}{ending}"
+    expect fields.is_ascii() and row.values.size == row.header.columns.size
+  }
+}
+
+test "wherever a file is cut off or loses a byte, a row that's listed unmarked is intact" {
+  file = clean_file.replace("\r\n", each("\r\n", "\n"))
+  for index in 0..file.size {
+    expect_unmarked_rows_intact(file[..index])
+    expect_unmarked_rows_intact(concat([file[..index], file[index + 1..]]))
+  }
+}
+
+const insertions: List<Text> = ["", `"`, ",", " ", "\n", "\r", "\r\n", "°"]
+
+test "however a file is spliced, a row that's listed unmarked is intact" (seed: u64) {
+  var rng = random.new(seed), file = copy clean_file
+  for _ in 0..10 {
+    start = rng.below(file.size)
+    end = min(start + rng.below(4), file.size)
+    file = concat([file[..start], insertions[rng.below(insertions.size)], file[end..]])
+    expect_unmarked_rows_intact(file)
+  }
 }
