@@ -29,8 +29,8 @@
   key field matches nothing.
 - Every row of a duplicate is a fault, including the first.
 - A faulty row still counts as a parent, and doesn't make its children faulty.
-- Wrong line endings, including none on the last line, are one fault for the whole file. So is a
-  byte-order mark. Neither marks any row.
+- A line that doesn't end with CR LF has a fault, even if it's the last. But LF throughout is one
+  fault for the whole file, as is a byte-order mark, and neither marks any row.
 - A misquoted line is read as well as it can be. A row of the wrong width has its keys matched, but
   its values aren't checked. A line of no known kind is listed as a faulty row with no values.
 - A repeated group is a fault, and its rows are matched together with those of the first.

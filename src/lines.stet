@@ -63,13 +63,24 @@ fn decode(file: [u8], edit faults: List<Fault>) -> Text {
   if content.utf8() is some(text) { text } else { Text.from_latin1(content) }
 }
 
-// An editor changes every line ending at once, so this is one fault, and not one for each line.
+// An editor changes every line ending at once, so LF throughout is one fault for the whole file.
+// Any other wrong ending is a fault on its line, which may have been cut short.
 fn check_line_endings(text: Str, edit faults: List<Fault>) {
-  lines = text.split_inclusive('\n')
-  first = lines.find_where(line => not line.ends_with("\r\n")) else return
-  count = lines.count(line => not line.ends_with("\r\n"))
-  message = "CR LF is missing from the end of {count.with_noun("line")}, first at line {first + 1}"
-  faults.push(Fault { line: none, message })
+  claim (old faults).is_prefix_of(faults)
+
+  is_lf_throughout = text.has('\n') and not text.contains("\r\n")
+  if is_lf_throughout {
+    faults.push(Fault { line: none, message: "its lines end with LF, and not CR LF" })
+  }
+
+  for index, line in text.split_inclusive('\n') {
+    if not line.ends_with("\n") {
+      message = "the line has no CR LF at its end, so the file may be cut short"
+      faults.push(Fault { line: index + 1, message })
+    } else if not is_lf_throughout and not line.ends_with("\r\n") {
+      faults.push(Fault { line: index + 1, message: "the line ends with LF, and not CR LF" })
+    }
+  }
 }
 
 fn check_characters(line: Str, number: Int, edit faults: List<Fault>) {

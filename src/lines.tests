@@ -46,9 +46,14 @@ test "blank lines are skipped, but counted" {
   expect found.is_empty()
 }
 
-test "wrong line endings are one fault" {
+test "LF throughout is one fault, and any other wrong ending is a fault on its line" {
+  cut_short = "line 3: the line has no CR LF at its end, so the file may be cut short"
   expect faults_in("\"a\"\r\n\"b\"\n\"c\"")
-    == ["file: CR LF is missing from the end of 2 lines, first at line 2"]
+    == ["line 2: the line ends with LF, and not CR LF", cut_short]
+  expect faults_in("\"a\"\n\"b\"\n") == ["file: its lines end with LF, and not CR LF"]
+  expect faults_in("\"a\"\n\"b\"\n\"c\"")
+    == ["file: its lines end with LF, and not CR LF", cut_short]
+  expect faults_in("").is_empty()
 }
 
 test "a byte-order mark is reported and skipped" {

@@ -49,7 +49,7 @@ test "the exit code is 2 if nothing could be checked" with scenarios {
 
 test "a fault in the whole file makes the exit code 1, and marks no row" with scenarios {
   with_file(clean_file.replace("\r\n", "\n"), () => {
-    fault = "file: CR LF is missing from the end of 35 lines, first at line 1"
+    fault = "file: its lines end with LF, and not CR LF"
     summary = clean_report.utf8_lossy().replace("No faults found", "1 fault found")
     expect run_command("-d dict site.ags")
       == CommandResult { exit_code: 1, stdout: "Faults\n  {fault}\n\n{summary}" }
