@@ -102,3 +102,9 @@ test "orphans and unreadable rows are listed apart" {
 test "a file can't send control characters to the terminal" {
   expect not summary_of(loca.replace("BH1|12", "B\u{1B}[2J|\u{1B}[A\r12")).has(0x1B)
 }
+
+test "a doubled HEADING line marks the group's rows, and doesn't lose them" {
+  headings = "HEADING|LOCA_ID|GEOL_TOP|GEOL_DESC\n"
+  file = loca + geol.replace(headings, headings + headings) + "DATA|BH1|0.00|FILL"
+  expect marked_in(file) == ["! 11 0.00 m FILL FAULTY HEADER, line 8"]
+}
