@@ -207,3 +207,25 @@ test "however a file is spliced, a row that's listed unmarked is intact" (seed: 
     expect_unmarked_rows_intact(file)
   }
 }
+
+const header_lines: List<Text> = [
+  "HEADING|HOLE|SAMPLE|DEPTH", "HEADING|SPECIMEN", "UNIT|||m", "TYPE|ID|X|2DP",
+]
+
+test "whatever header lines a group has, its rows are listed, and marked unless those are right" {
+  rules = dictionaries.parse(model_dictionary)
+  boreholes = "GROUP|LOCA\nHEADING|HOLE\nUNIT|\nTYPE|ID\nDATA|B\n"
+  right = [header_lines[0], header_lines[2], header_lines[3]].join("\n") + "\n"
+  var headers: List<Text> = [""]
+  for size in 0..=4 {
+    for header in headers {
+      file = ags("{boreholes}GROUP|SAMP\n{header}DATA|B|1|1.50\nDATA|B|2|2.50")
+      rows = listed_rows(write(validating.validate(file, rules), rules))
+      is_wrong = header != right
+      expect rows.map(row => (row.line, row.is_marked))
+        == [(5, false), (7 + size, is_wrong), (8 + size, is_wrong)]
+    }
+
+    headers = headers.flat_map(header => header_lines.map(line => "{header}{line}\n"))
+  }
+}
