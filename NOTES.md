@@ -34,6 +34,8 @@
 - A misquoted line is read as well as it can be. A row of the wrong width has its keys matched, but
   its values aren't checked. A line of no known kind is listed as a faulty row with no values.
 - A repeated group is a fault, and its rows are matched together with those of the first.
+- A second HEADING line below a row starts a group that has lost its GROUP line. Above the first
+  row it's a fault in the header, and the first HEADING line names the columns.
 - Rows with no GROUP line, or in a group that the dictionary doesn't name, aren't summarized.
 - A column to show that the file doesn't have isn't a fault, since most headings are optional.
 - A group can be shown only if its parent's key has LOCA's key fields.

@@ -128,23 +128,26 @@ fn split_blocks(lines: [Line]) -> List<[Line]> {
   blocks
 }
 
-// Returns the lines of the first group. A second HEADING line ends it as a GROUP line does, so that
-// the rows under a damaged GROUP line aren't taken for more rows of the group above.
+// Returns the lines of the first group. Once it has headings and a row, another HEADING line ends
+// it as a GROUP line does, so that the rows under a damaged GROUP line aren't taken for more of its
+// own.
 fn first_block(lines: [Line]) -> [Line] {
   require lines.size > 0
   claim result.is_prefix_of(lines) and is_block(result)
   claim result.size == lines.size or is_ended_by(result, lines[result.size])
 
-  var has_headings = false
+  var has_headings = false, has_rows = false
   for index, line in lines {
     invariant has_headings == has_line(lines[..index], "HEADING")
+    invariant has_rows == has_data(lines[..index])
 
     descriptor = descriptor_of(line)
-    if descriptor == :group and index > 0 or descriptor == :headings and has_headings {
+    if descriptor == :group and index > 0 or descriptor == :headings and has_headings and has_rows {
       return lines[..index]
     }
 
     if descriptor == :headings { has_headings = true }
+    if descriptor is none | some(:row) { has_rows = true }
   }
 
   lines
@@ -461,7 +464,12 @@ spec fn is_block(block: [Line]) -> Bool {
 }
 
 spec fn is_ended_by(block: [Line], next: Line) -> Bool {
-  word_on(next) == "GROUP" or word_on(next) == "HEADING" and has_line(block, "HEADING")
+  word_on(next) == "GROUP"
+    or word_on(next) == "HEADING" and has_line(block, "HEADING") and has_data(block)
+}
+
+spec fn has_data(block: [Line]) -> Bool {
+  any line in block { is_data(line) }
 }
 
 spec fn name_on(line: Line) -> [u8] {
