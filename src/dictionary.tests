@@ -68,6 +68,14 @@ test "a group is shown only if its rows are tied to a borehole" {
     == "line 3: GEOL has a title, but shows no columns"
 }
 
+test "a group isn't shown unless every link above it checks the borehole too" {
+  shown = loca + "group LNMC\nparent SAMP\nkey K\nshow K\ngroup SAMP\nkey LOCA_ID SAMP_ID\n"
+  refusal = "line 3: to show LNMC under a borehole, SAMP needs a parent whose key has LOCA_ID"
+  expect mistake_in(shown + "parent LOCA") == "none"
+  expect mistake_in(shown) == refusal
+  expect mistake_in(shown + "parent BOX\ngroup BOX\nparent LOCA\nkey BOX_ID") == refusal
+}
+
 type KeySize = Int where 1 <= it <= 20
 
 // `parent` chooses among the groups above, so there's no cycle.
