@@ -1,6 +1,6 @@
 // Runs every check on a file.
 import ./data_types { fits }
-import ./dictionary { Dictionary }
+import ./dictionary { Dictionary, borehole_group }
 import ./faults { Fault, has_fault_at, in_line_order }
 import ./groups { Group, Groups, Row, is_complete, are_rows_complete_or_faulty, is_faulty, rows_of }
 import ./keys { rows_match }
@@ -19,6 +19,9 @@ pub fn validate(file: [u8], dictionary: Dictionary) -> Checked {
       is_faulty(row, result.faults) or is_sound(result.groups, dictionary, name, index)
     }
   }
+
+  // A file that passes has no row to summarize from a borehole that it doesn't have.
+  claim if result.faults.is_empty() { are_shown_rows_in_boreholes(result.groups, dictionary) }
 
   spec syntax = check_syntax(file)
   claim identical(result.groups, syntax.groups)
@@ -86,6 +89,19 @@ spec fn has_valid_values(row: Row) -> Bool {
   row.values.size == row.header.columns.size and every index, column in row.header.columns {
     column.data_type is some(data_type) and fits(row.values[index], data_type, column.unit)
   }
+}
+
+spec fn are_shown_rows_in_boreholes(groups: Groups, dictionary: Dictionary) -> Bool {
+  every name, entry in dictionary.entries {
+    every row in rows_of(groups, name) {
+      entry.shown.is_empty() or has_borehole(row, groups, dictionary)
+    }
+  }
+}
+
+spec fn has_borehole(row: Row, groups: Groups, dictionary: Dictionary) -> Bool {
+  dictionary.entries.get(borehole_group) is some(entry)
+    and any borehole in rows_of(groups, borehole_group) { rows_match(row, borehole, entry.key) }
 }
 
 proof fn unreported_rows_are_sound(
