@@ -38,4 +38,5 @@
   row it's a fault in the header, and the first HEADING line names the columns.
 - Rows with no GROUP line, or in a group that the dictionary doesn't name, aren't summarized.
 - A column to show that the file doesn't have isn't a fault, since most headings are optional.
-- A group can be shown only if its parent's key has LOCA's key fields.
+- A group can be shown only if it descends from LOCA, and the key of each group on the way has
+  LOCA's key fields.

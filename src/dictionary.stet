@@ -24,10 +24,26 @@ pub data Entry {
 pub type Dictionary { pub readonly entries: Map<Text, Entry> }
   claim @entries.has(borehole_group)
   claim every name, entry in @entries { is_usable(@entries, name, entry) }
+  claim every name, entry in @entries {
+    entry.shown.is_empty() or leads_to_boreholes(@entries, name, @entries.size)
+  }
 
 // With no key, every row would match every other. As its own parent, a row would match itself.
 spec fn is_usable(entries: Map<Text, Entry>, name: Str, entry: Entry) -> Bool {
   entry.key.size > 0 and if entry.parent is some(parent) { entries.has(parent) and parent != name }
+}
+
+// The boreholes are at most this many links above the group, and each link checks their whole key.
+pub spec fn leads_to_boreholes(entries: Map<Text, Entry>, name: Str, links: Int) -> Bool {
+  decreases links
+
+  if name == borehole_group { return true }
+  links > 0
+    and entries.get(name)?.parent is some(parent)
+    and entries.has(parent)
+    and entries.has(borehole_group)
+    and (every heading in entries[borehole_group].key { entries[parent].key.has(heading) })
+    and leads_to_boreholes(entries, parent, links - 1)
 }
 
 // For the boreholes' group, or a name that the dictionary itself gives.
@@ -68,9 +84,8 @@ pub fn parse(text: Str) -> Dictionary {
   }
 
   for name, entry in entries { check_entry(entries, name, entry) }
-  dictionary = Dictionary { entries }
-  for name, _ in dictionary.entries { check_summary(dictionary, name) }
-  dictionary
+  for name, entry in entries { check_summary(entries, name, entry) }
+  Dictionary { entries }
 }
 
 fn Entry.set(edit self, setting: Str, words: [Str], line: Int) {
@@ -144,12 +159,14 @@ fn is_own_ancestor(entries: Map<Text, Entry>, name: Str) -> Bool {
   false
 }
 
-// The summary places a row by the borehole's key fields, so the link to its parent has to check
-// them.
-fn check_summary(dictionary: Dictionary, name: Str) {
-  require dictionary.entries.has(name)
+// The summary places a row by the borehole's key fields, so each link from the row up to its
+// borehole has to check them.
+fn check_summary(entries: Map<Text, Entry>, name: Str, entry: Entry) {
+  require entries.has(borehole_group)
+  claim if succeeds {
+    entry.shown.is_empty() or leads_to_boreholes(entries, name, entries.size)
+  }
 
-  entry = dictionary.entry(name)
   if name == borehole_group { return }
   line = entry.line
   if entry.shown.is_empty() {
@@ -157,12 +174,20 @@ fn check_summary(dictionary: Dictionary, name: Str) {
     fail Mistake { line, message: "{name} has a title, but shows no columns" }
   }
 
-  needed = dictionary.entry(borehole_group).key
-  if entry.parent is some(parent) {
-    link = dictionary.entry(parent).key
-    if needed.all(heading => link.has(heading)) { return }
+  needed = entries[borehole_group].key
+  var child = name
+  for done in 0..entries.size {
+    invariant leads_to_boreholes(entries, name, entries.size)
+      == leads_to_boreholes(entries, child, entries.size - done)
+
+    parent = entries.get(child)?.parent else break
+    link = entries.get(parent) else break
+    if not needed.all(heading => link.key.has(heading)) { break }
+    if parent == borehole_group { return }
+    child = parent
   }
 
-  message = "to be shown under a borehole, {name} needs a parent whose key has {needed.join(" ")}"
+  message =
+    "to show {name} under a borehole, {child} needs a parent whose key has {needed.join(" ")}"
   fail Mistake { line, message }
 }

@@ -61,9 +61,9 @@ test "the boreholes need an entry" {
 test "a group is shown only if its rows are tied to a borehole" {
   expect mistake_in(loca + "group GEOL\nparent LOCA\nkey GEOL_TOP\nshow GEOL_TOP") == "none"
   expect mistake_in(loca + "group GEOL\nkey LOCA_ID\nshow GEOL_TOP")
-    == "line 3: to be shown under a borehole, GEOL needs a parent whose key has LOCA_ID"
+    == "line 3: to show GEOL under a borehole, GEOL needs a parent whose key has LOCA_ID"
   expect mistake_in(loca + "group A\nparent B\nkey K\nshow K\ngroup B\nparent LOCA\nkey K")
-    == "line 3: to be shown under a borehole, A needs a parent whose key has LOCA_ID"
+    == "line 3: to show A under a borehole, A needs a parent whose key has LOCA_ID"
   expect mistake_in(loca + "group GEOL\nparent LOCA\nkey GEOL_TOP\ntitle Soil")
     == "line 3: GEOL has a title, but shows no columns"
 }

@@ -22,7 +22,8 @@ pub fn is_elapsed_time(text: Str, unit: Str) -> Bool {
 
 // Degrees, minutes and seconds, as in -51:28:52.498.
 pub fn is_angle(text: Str) -> Bool {
-  [degrees, minutes, seconds] = text.trim_prefix("-").split(':').list() else return false
+  (degrees, some(rest)) = text.trim_prefix("-").cut(':') else return false
+  (minutes, some(seconds)) = rest.cut(':') else return false
   (whole, fraction) = seconds.cut('.')
   if fraction is some(digits) and not is_digits(digits) { return false }
   is_digits(degrees) and is_below(minutes, 60) and is_below(whole, 60)

@@ -39,6 +39,7 @@ test "an elapsed time may pass a day" {
 test "an angle" {
   expect is_angle(each("51:28:52.498", "-0:07:39", "179:59:59"))
   expect not is_angle(each("51:60:00", "51:28:60", "51:28", "51.48", "51:28:52.", "--1:00:00"))
+  expect not is_angle(each("51:28:52:00", "51:28:52.4:00", "51:28:52:"))
 }
 
 test "just the days of the calendar pass" {

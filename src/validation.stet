@@ -1,6 +1,6 @@
 // Runs every check on a file.
 import ./data_types { fits }
-import ./dictionary { Dictionary, borehole_group }
+import ./dictionary { Dictionary, borehole_group, leads_to_boreholes }
 import ./faults { Fault, has_fault_at, in_line_order }
 import ./groups { Group, Groups, Row, is_complete, are_rows_complete_or_faulty, is_faulty, rows_of }
 import ./keys { rows_match }
@@ -47,6 +47,7 @@ pub fn validate(file: [u8], dictionary: Dictionary) -> Checked {
   checked.faults.append(relations.check_all(checked.groups, dictionary))
   checked.faults = in_line_order(checked.faults)
   proof unreported_rows_are_sound(checked.groups, dictionary, syntax.faults, checked.faults)
+  proof shown_rows_are_in_boreholes(checked.groups, dictionary, checked.faults)
   checked
 }
 
@@ -155,4 +156,51 @@ proof fn passing_row_is_sound(
   // header that lacked the heading would have a fault.
   prove dictionary.entries.has(name)
     and every heading in dictionary.entries[name].key { row.value(heading) is not none }
+}
+
+proof fn shown_rows_are_in_boreholes(groups: Groups, dictionary: Dictionary, faults: [Fault]) {
+  require every name, group in groups {
+    every index, row in group.rows {
+      is_faulty(row, faults) or is_sound(groups, dictionary, name, index)
+    }
+  }
+
+  claim if faults.is_empty() { are_shown_rows_in_boreholes(groups, dictionary) }
+
+  if not faults.is_empty() { return }
+  prove every name, entry in dictionary.entries {
+    every index, row in rows_of(groups, name) {
+      if not entry.shown.is_empty() { has_borehole(row, groups, dictionary) }
+    }
+  } by {
+    parents_lead_to_borehole(groups, dictionary, name, index, dictionary.entries.size)
+  }
+}
+
+// The row agrees with its parent on the borehole's key, and so on up to the borehole itself.
+proof fn parents_lead_to_borehole(
+  groups: Groups,
+  dictionary: Dictionary,
+  name: Text,
+  index: Int,
+  links: Int,
+) {
+  require every each_name, group in groups {
+    every at in 0..group.rows.size { is_sound(groups, dictionary, each_name, at) }
+  }
+
+  require 0 <= index < rows_of(groups, name).size
+  require leads_to_boreholes(dictionary.entries, name, links)
+  claim has_borehole(rows_of(groups, name)[index], groups, dictionary)
+  decreases links
+
+  prove is_sound(groups, dictionary, name, index)
+
+  if name == borehole_group { return }
+  parent = dictionary.entries[name].parent else return
+  prove every at in 0..rows_of(groups, parent).size {
+    has_borehole(rows_of(groups, parent)[at], groups, dictionary)
+  } by {
+    parents_lead_to_borehole(groups, dictionary, parent, at, links - 1)
+  }
 }
