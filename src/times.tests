@@ -92,3 +92,8 @@ test "a date or a time fails with any one character lost, added or garbled" {
     }
   }
 }
+
+test "a unit may stop at the hour" {
+  expect is_date_time("2026-03-05T09", "yyyy-mm-ddThh")
+  expect not is_date_time("2026-03-05T" + each("24", "9", "009", "09:30", "09.5"), "yyyy-mm-ddThh")
+}
