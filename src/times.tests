@@ -97,3 +97,23 @@ test "a unit may stop at the hour" {
   expect is_date_time("2026-03-05T09", "yyyy-mm-ddThh")
   expect not is_date_time("2026-03-05T" + each("24", "9", "009", "09:30", "09.5"), "yyyy-mm-ddThh")
 }
+
+// The full form, cut off after each of its parts. A time may also lose its date, or gain a zone.
+fn forms_of(full: Str, zone: Str) -> List<Text> {
+  var forms = [4, 7, 10].map(end => "{full[..end]}")
+  for end in [13, 16, 19, 21, 22, 23] {
+    for start in [0, 11] {
+      forms.extend(["{full[start..end]}", "{full[start..end]}{zone}"])
+    }
+  }
+
+  forms
+}
+
+test "each part of the full form takes a value of that form, and of no other" {
+  units = forms_of("yyyy-mm-ddThh:mm:ss.sss", each("Z", "+hh:mm", "Z(+hh:mm)"))
+  texts = forms_of("2026-03-05T09:30:15.250", each("Z", "+01:00", "-05:30"))
+  for index, unit in units {
+    expect texts.filter(text => is_date_time(text, unit)) == [texts[index]]
+  }
+}
