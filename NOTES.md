@@ -23,8 +23,9 @@
 - A plain number is an optional minus sign and digits, with digits on both sides of any point. So
   `+5`, `.5`, `5.` and `1e3` are faults under nDP and nSF, and `007.50` is 2DP.
 - nSCI has one digit before the point, which is 0 only in zero, and n digits after it.
-- DT needs an ISO 8601 unit, which is all or part of `yyyy-mm-ddThh:mm:ss.sssZ(+hh:mm)`. A zone is
-  written as `Z` or as an offset. T needs `hh:mm:ss`, `hh:mm` or `mm:ss`. YN takes either case.
+- DT needs an ISO 8601 unit: `yyyy-mm-ddThh:mm:ss.sss`, from its year or its hour up to any later
+  part. A time's unit may end with a zone, such as `Z(+hh:mm)`, and then its values need `Z` or an
+  offset. T needs `hh:mm:ss`, `hh:mm` or `mm:ss`. YN takes either case.
 - An empty key field is a value, and matches only another empty one. A row that's cut short before a
   key field matches nothing.
 - Every row of a duplicate is a fault, including the first.

@@ -66,10 +66,14 @@ fn is_time_of_day(text: Str, unit: Str) -> Bool {
     else => false
   }
 
-  clock_unit.starts_with("hh")
-    and is_elapsed_time(clock, clock_unit)
-    and is_below(clock.cut(':').0, 24)
-    and fraction_fits
+  (hours, rest) = clock.cut(':')
+  rest_fits = match clock_unit {
+    "hh" => rest is none
+    "hh:mm" | "hh:mm:ss" => is_elapsed_time(clock, clock_unit)
+    else => false
+  }
+
+  is_below(hours, 24) and rest_fits and fraction_fits
 }
 
 fn is_digits(text: Str) -> Bool {
