@@ -1,0 +1,30 @@
+#!/bin/sh
+# Checks faulty files of a few megabytes in odd shapes. Each takes about a second if the work grows
+# in step with the file, and minutes if it grows with the square.
+set -eu
+size=200000
+
+printf 'group LOCA\nkey LOCA_ID\nshow LOCA_FDEP\n' > dictionary
+
+# Takes the shape's name, its number of marked rows, and awk statements that write it.
+expect_report() {
+  awk -v size="$size" '
+    function line(fields) { gsub(/\|/, "\",\"", fields); printf "\"%s\"\r\n", fields }
+    function wide(start, field, end,    at) {
+      printf "\"%s\"", start
+      for (at = 0; at < size; at++) printf ",\"" field "\"", at
+      printf ",\"%s\"\r\n", end
+    }
+    BEGIN { '"$3"' }' > shape.ags
+
+  code=0
+  timeout 30 "$PROGRAM" -d dictionary shape.ags > report || code=$?
+  if [ "$code" != 1 ] || [ "$(grep -c '^!' report)" != "$2" ]; then
+    echo "$1: exit code $code (124 is too slow), with $(grep -c '^!' report) marked rows"
+    exit 1
+  fi
+}
+
+expect_report "short rows under many headings" "$size" '
+  line("GROUP|LOCA"); wide("HEADING", "H%d", "LOCA_ID"); wide("UNIT", "", ""); wide("TYPE", "X", "X")
+  for (i = 0; i < size; i++) line("DATA|BH1")'
