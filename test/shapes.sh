@@ -15,6 +15,9 @@ expect_report() {
       for (at = 0; at < size; at++) printf ",\"" field "\"", at
       printf ",\"%s\"\r\n", end
     }
+    function header(name) {
+      line("GROUP|" name); line("HEADING|LOCA_ID"); line("UNIT|"); line("TYPE|ID")
+    }
     BEGIN { '"$3"' }' > shape.ags
 
   code=0
@@ -26,5 +29,25 @@ expect_report() {
 }
 
 expect_report "short rows under many headings" "$size" '
-  line("GROUP|LOCA"); wide("HEADING", "H%d", "LOCA_ID"); wide("UNIT", "", ""); wide("TYPE", "X", "X")
+  line("GROUP|LOCA"); wide("HEADING", "H%d", "LOCA_ID")
+  wide("UNIT", "", ""); wide("TYPE", "X", "X")
   for (i = 0; i < size; i++) line("DATA|BH1")'
+
+expect_report "many headings, with the key first and no column to show" "$size" '
+  line("GROUP|LOCA"); wide("HEADING\",\"LOCA_ID", "H%d", "H")
+  for (i = 0; i < size; i++) line("DATA|BH1")'
+
+expect_report "one key on every row" "$size" '
+  header("LOCA"); for (i = 0; i < size; i++) line("DATA|BH1")'
+
+expect_report "a header line after every row" "$size" '
+  header("LOCA"); for (i = 0; i < size; i++) { line("DATA|BH" i); line("UNIT|") }'
+
+expect_report "one group over and over" "$((size - 1))" '
+  for (i = 0; i < size; i++) { header("LOCA"); line("DATA|BH" i) }'
+
+expect_report "many unknown groups" 0 '
+  for (i = 0; i < size; i++) { header("G" i); line("DATA|BH1") }'
+
+expect_report "one line of stray quotes" 1 '
+  header("LOCA"); wide("DATA", "6\" casing %d", "")'
