@@ -22,8 +22,12 @@ pub fn Row.value(self, heading: Str) -> Str? {
 
   claim if every column in @header.columns { column.heading != heading } { result is none }
 
-  index = try @header.columns.find_where(column => column.heading == heading)
-  try @values.get(index)
+  @values[try @position(heading)]
+}
+
+// Looks only as far as the row goes, so that a short row costs little under a wide header.
+pub fn Row.position(self, heading: Str) -> Size? {
+  @header.columns.first_items(@values.size).find_where(column => column.heading == heading)
 }
 
 // A group has several headers only if the file repeats it, which is a fault.

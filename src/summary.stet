@@ -82,8 +82,9 @@ fn cells(listed: Listed, shown: [SummaryColumn]) -> List<Text> {
 
 // The unit goes with each value, since a repeated group may change it.
 fn cell(row: Row, heading: Str) -> Text {
-  column = row.header.columns.first_where(column => column.heading == heading) else return "?"
-  value = row.value(heading) else return "?"
+  index = row.position(heading) else return "?"
+  column = row.header.columns[index]
+  value = row.values[index]
   if value.is_empty() { return "-" }
   is_format = column.data_type is some(:date_time | :elapsed_time)
   if column.unit.is_empty() or is_format { value } else { "{value} {column.unit}" }
