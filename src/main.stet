@@ -48,6 +48,9 @@ fn main() -> u8 {
     result == 3 or result == if checked.faults.is_empty() { 0 } else { 1 }
   }
 
+  // Apart from --help, a file that wasn't checked never passes.
+  claim if result == 0 { cli.report returned 0 or validation.validate returned _ }
+
   options = cli.read<Options>("agscheck") catch e { return cli.report(e) }
   rules = dictionary.parse(io.read_text(options.dictionary.path())) catch e {
     return report_error(exit_not_checked, match e {

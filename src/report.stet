@@ -13,6 +13,13 @@ pub fn write(checked: Checked, dictionary: Dictionary) -> Text {
     write_faults(checked.faults).bytes + summary.write(checked, dictionary).bytes
   )
 
+  // The verdict counts them all.
+  claim if checked.faults.is_empty() {
+    result.ends_with("No faults found.\n")
+  } else {
+    result.ends_with(checked.faults.size.with_noun("fault").bytes + " found.\n".bytes)
+  }
+
   var text = write_faults(checked.faults)
   text.add(summary.write(checked, dictionary))
   text.add("Not checked: the standard dictionary, pick lists, record links and file attachments.\n")

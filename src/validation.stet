@@ -62,6 +62,10 @@ fn check_syntax(file: [u8]) -> Checked {
 
   claim any groups.gather(_, _) returned gathered { identical(result.groups, gathered) }
 
+  // No fault that either step finds is dropped.
+  claim every lines.read(_, left) returned _ { left.is_prefix_of(result.faults) }
+  claim every groups.gather(_, left) returned _ { left == result.faults }
+
   var found = List<Fault>()
   gathered = groups.gather(lines.read(file, edit found), edit found)
   Checked { groups: gathered, faults: found }
