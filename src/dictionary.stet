@@ -28,9 +28,24 @@ pub type Dictionary { pub readonly entries: Map<Text, Entry> }
     entry.shown.is_empty() or leads_to_boreholes(@entries, name, @entries.size)
   }
 
-// With no key, every row would match every other. As its own parent, a row would match itself.
+// With no key, every row would match every other. In a cycle, rows could vouch for each other, or
+// for themselves.
 spec fn is_usable(entries: Map<Text, Entry>, name: Str, entry: Entry) -> Bool {
-  entry.key.size > 0 and if entry.parent is some(parent) { entries.has(parent) and parent != name }
+  entry.key.size > 0
+    and if entry.parent is some(parent) {
+      entries.has(parent)
+        and parent != name
+        and not descends_from(entries, name, name, entries.size)
+    }
+}
+
+// The ancestor is at most this many links above the group.
+spec fn descends_from(entries: Map<Text, Entry>, name: Str, ancestor: Str, links: Int) -> Bool {
+  decreases links
+
+  links > 0
+    and entries.get(name)?.parent is some(parent)
+    and (parent == ancestor or descends_from(entries, parent, ancestor, links - 1))
 }
 
 // The boreholes are at most this many links above the group, and each link checks their whole key.
@@ -148,10 +163,14 @@ fn check_entry(entries: Map<Text, Entry>, name: Str, entry: Entry) {
   }
 }
 
-// Rows in such a cycle could vouch for each other, or for themselves.
 fn is_own_ancestor(entries: Map<Text, Entry>, name: Str) -> Bool {
+  claim result == descends_from(entries, name, name, entries.size)
+
   var ancestor = name
-  for _ in 0..entries.size {
+  for done in 0..entries.size {
+    invariant descends_from(entries, name, name, entries.size)
+      == descends_from(entries, ancestor, name, entries.size - done)
+
     ancestor = entries.get(ancestor)?.parent else return false
     if ancestor == name { return true }
   }
