@@ -2,13 +2,23 @@
 
 ## Open questions about the spec
 - **Do `1.0` and `1.00` match in a key?** Here they don't. Key fields are compared as written, with
-  case and spaces, since the client's database may do the same.
+  case and spaces, since the client's database may do the same. So `1.00` and `01.00`, which both
+  pass as 2DP, aren't duplicates. The alternative is to compare numeric columns by value.
 - **How many significant figures has `1200`?** The text can't say, so it passes as 2SF, 3SF or 4SF.
   Zero has none, and passes as any nSF however many zeros it's written with.
 - **Is a group that the dictionary doesn't name a fault?** Here it is. Its keys can't be checked,
   and a misspelled `GEOL` would otherwise pass with no soil layers.
 - **What goes with the standard dictionary?** We took it to include the rules about particular
   standard groups: that PROJ, TRAN, UNIT, TYPE and ABBR are there, and that they list what's used.
+- **Should the summary show rows whose GROUP line is missing or misnamed?** Here only the faults
+  tell of them, and a borehole can read "Soil layers: none". They could be listed apart, marked.
+- **Should a row be marked for a fault that isn't its own?** Here it isn't marked for LF throughout
+  the file, or for a faulty parent. So a test on an orphaned sample is listed unmarked, among the
+  rows that match no borehole. Marking those would hide which rows need mending.
+- **Are `.5`, `5.` and `+5` numbers under U and MC?** Here they're faults, as under nDP and nSF,
+  though U has no fixed format and a client's checker may take them.
+- **May LOCA have PROJ as its parent, as in the standard dictionary?** Here that makes every
+  borehole faulty, since it has no PROJ_ID. The alternative is to exempt that one link.
 
 ## Rules that must always hold
 1. Two rows are called duplicates when all their key fields match, and only then.
@@ -21,7 +31,8 @@
 
 ## Other rules
 - A plain number is an optional minus sign and digits, with digits on both sides of any point. So
-  `+5`, `.5`, `5.` and `1e3` are faults under nDP and nSF, and `007.50` is 2DP.
+  `+5`, `.5`, `5.` and `1e3` are faults under nDP and nSF, and `007.50` is 2DP. U and MC take a
+  plain number, with or without an exponent.
 - nSCI has one digit before the point, which is 0 only in zero, and n digits after it.
 - DT needs an ISO 8601 unit: `yyyy-mm-ddThh:mm:ss.sss`, from its year or its hour up to any later
   part. A time's unit may end with a zone, such as `Z(+hh:mm)`, and then its values need `Z` or an
@@ -38,6 +49,7 @@
 - A second HEADING line below a row starts a group that has lost its GROUP line. Above the first
   row it's a fault in the header, and the first HEADING line names the columns.
 - Rows with no GROUP line, or in a group that the dictionary doesn't name, aren't summarized.
+- A tab is allowed in a value, and is printed as U+FFFD, like any other control character.
 - A column to show that the file doesn't have isn't a fault, since most headings are optional.
 - A group can be shown only if it descends from LOCA, and the key of each group on the way has
   LOCA's key fields.

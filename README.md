@@ -63,22 +63,23 @@ It needs an entry for LOCA, which holds the boreholes, and for every other group
 |-|-|
 | `key` | The headings that identify a row. Every group needs this. |
 | `parent` | The group in which each row needs a match, under all the headings of that group's key. Give LOCA none, since its rows don't name their project. |
-| `show` | A column for the summary, and optionally its label. Rows are sorted by the number in the first. |
+| `show` | A column for the summary, and optionally its label. Rows are sorted by the number in the first. The group has to be LOCA, or descend from it. |
 | `title` | The group's title in the summary. |
 
 ## What it checks
 - **Syntax:** ASCII, CR LF, quotes and commas, the order of GROUP, HEADING, UNIT, TYPE and DATA
-  lines, the number of fields, and the form of names.
+  lines, the number of fields, and the length and characters of names.
 - **Keys and parents,** compared as written, in any order of rows, columns and groups.
 - **Data types:** nDP, nSF, nSCI, U, DT, T, DMS and YN. MC only has to be a number. X, XN, ID, PA,
   PT, PU and RL take any text, and any value may be empty. `0.0120` is 3SF and 4DP, `5` isn't 2SF,
   and `1200` passes as 2SF, 3SF or 4SF.
 
 **Left out:** the standard AGS dictionary and file attachments. So it doesn't check which groups and
-fields are required, the order of headings, pick lists (ABBR, UNIT and TYPE), record links or the
-FILE folder, and a file that passes here may still fail a client's full check.
+fields are required, the order of headings or their prefixes, pick lists (ABBR, UNIT and TYPE),
+record links or the FILE folder, and a file that passes here may still fail a client's full check.
 
-The whole file is held in memory. One of 4 million rows (115 MB) took 6 seconds and 1.4 GB.
+The whole file is held in memory. One of 4 million rows (115 MB) took 6 seconds and 1.4 GB. So is the
+report, in which one very long value can widen every row of its table.
 
 ## What's proved
 These hold for any file and any dictionary that's accepted. The proofs start from the file's lines
@@ -88,25 +89,31 @@ as they're split into fields, and from the dictionary as it's read.
   for each column, and each value fits its column's type. It has all its key fields, and no other
   row of its group matches it in all of them. If its group has a parent, one of that parent's rows
   matches it on the parent's whole key.
+- **A file that passes has no stray rows.** If it has no faults, each row of a summarized group
+  matches one of its boreholes.
+- **No group descends from itself,** so rows can't vouch for each other as parents.
 - **No false alarms.** Syntax aside, a line has a fault exactly when its row has a
   value that doesn't fit, is a duplicate by its group's own key or has no such parent row, or when
   it starts a group that lacks a key's heading or isn't in the dictionary.
 - **Precision.** A column has the type that its code on the TYPE line declares. nDP, nSF and nSCI
-  accept exactly the numbers that are written with that precision, and U and MC any number. Zero
-  counts as having any number of significant figures, and an empty value fits every type.
-- **No row is lost.** Each DATA line becomes one row of its group, with that line's values. The
+  accept exactly the numbers that are written with that precision, and U and MC those of any
+  precision. In all of them, a number has no leading `+`, and has digits on both sides of any point.
+  Zero counts as having any number of significant figures, and an empty value fits every type.
+- **No row of a group is lost.** Each DATA line becomes one row, with that line's values. The
   summary lists each row of a summarized group once, under the borehole that it matches, or else
-  among the rows that match none.
+  among the rows that match none. But if a GROUP line is missing or its name is wrong, the rows
+  below it aren't in their group, and the summary can say that a borehole has none.
 - **A listed row is marked `!`** exactly when one of the printed faults is on its line or in its
   header.
-- **Every fault that's found is printed.** Once a file has been checked, the exit code is 0 if it
-  has no faults and 1 if it has any, unless it's 3, for lost output.
+- **Every fault that's found is printed,** and counted in the last line. Once a file has been
+  checked, the exit code is 0 if it has no faults and 1 if it has any, unless it's 3, for lost
+  output. A file that wasn't checked never gets 0, except with `--help`.
 - **No input crashes the program,** short of running out of memory, or makes the checks or the
   report loop forever.
 
 Where the proofs stop, these are only tested:
 - Opening the files that the command names, reading the dictionary's text, and splitting the file
-  into lines and fields.
+  into lines and fields. That a sound dictionary is accepted is only tested too.
 - That each mistake in syntax is reported, and that sound syntax never is. The proofs only show that
   a row which can't be checked has a fault.
 - Which dates, times and angles are valid. The proofs only show that DT, T and DMS get those checks.
@@ -116,4 +123,5 @@ Where the proofs stop, these are only tested:
 
 No rule is left to a check at run time. The tests compare whole reports with two plain models. One
 of them draws the dictionary, the columns, their types and damage to the lines at random. Other
-tests run damaged and random files, and one of 200,000 rows.
+tests compare each unmarked row of a damaged file with that file's bytes, and run random files, and
+large ones of several shapes.
