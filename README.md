@@ -78,8 +78,8 @@ It needs an entry for LOCA, which holds the boreholes, and for every other group
 fields are required, the order of headings or their prefixes, pick lists (ABBR, UNIT and TYPE),
 record links or the FILE folder, and a file that passes here may still fail a client's full check.
 
-The whole file is held in memory. One of 4 million rows (115 MB) took 6 seconds and 1.4 GB. So is the
-report, in which one very long value can widen every row of its table.
+The whole file is held in memory. One of 4 million rows (115 MB) took 6 seconds and 1.4 GB. The
+report is held too, and one very long value can widen every row of its table.
 
 ## What's proved
 These hold for any file and any dictionary that's accepted. The proofs start from the file's lines
