@@ -1,20 +1,8 @@
 # Notes
 
 ## Open questions about the spec
-- **Do `1.0` and `1.00` match in a key?** Here they don't. Key fields are compared as written, with
-  case and spaces, since the client's database may do the same. So `1.00` and `01.00`, which both
-  pass as 2DP, aren't duplicates. The alternative is to compare numeric columns by value.
-- **How many significant figures has `1200`?** The text can't say, so it passes as 2SF, 3SF or 4SF.
-  Zero has none, and passes as any nSF however many zeros it's written with.
-- **Is a group that the dictionary doesn't name a fault?** Here it is. Its keys can't be checked,
-  and a misspelled `GEOL` would otherwise pass with no soil layers.
-- **What goes with the standard dictionary?** We took it to include the rules about particular
-  standard groups: that PROJ, TRAN, UNIT, TYPE and ABBR are there, and that they list what's used.
 - **Should the summary show rows whose GROUP line is missing or misnamed?** Here only the faults
   tell of them, and a borehole can read "Soil layers: none". They could be listed apart, marked.
-- **Should a row be marked for a fault that isn't its own?** Here it isn't marked for LF throughout
-  the file, or for a faulty parent. So a test on an orphaned sample is listed unmarked, among the
-  rows that match no borehole. Marking those would hide which rows need mending.
 - **Are `.5`, `5.` and `+5` numbers under U and MC?** Here they're faults, as under nDP and nSF,
   though U has no fixed format and a client's checker may take them.
 - **May LOCA have PROJ as its parent, as in the standard dictionary?** Here that makes every
@@ -33,14 +21,17 @@
 - A plain number is an optional minus sign and digits, with digits on both sides of any point. So
   `+5`, `.5`, `5.` and `1e3` are faults under nDP and nSF, and `007.50` is 2DP. U and MC take a
   plain number, with or without an exponent.
+- Zeros that end a whole number may or may not be significant, so `1200` is 2SF, 3SF or 4SF. Zero is
+  any nSF, however many zeros it's written with.
 - nSCI has one digit before the point, which is 0 only in zero, and n digits after it.
 - DT needs an ISO 8601 unit: `yyyy-mm-ddThh:mm:ss.sss`, from its year or its hour up to any later
   part. A time's unit may end with a zone, such as `Z(+hh:mm)`, and then its values need `Z` or an
   offset. T needs `hh:mm:ss`, `hh:mm` or `mm:ss`. YN takes either case.
+- Keys match as written, with case and spaces, so `1.0`, `1.00` and `01.00` all differ.
 - An empty key field is a value, and matches only another empty one. A row that's cut short before a
   key field matches nothing.
 - Every row of a duplicate is a fault, including the first.
-- A faulty row still counts as a parent, and doesn't make its children faulty.
+- A faulty row still counts as a parent, and doesn't make its children faulty or marked.
 - A line that doesn't end with CR LF has a fault, even if it's the last. But LF throughout is one
   fault for the whole file, as is a byte-order mark, and neither marks any row.
 - A misquoted line is read as well as it can be. A row of the wrong width has its keys matched, but
@@ -48,6 +39,9 @@
 - A repeated group is a fault, and its rows are matched together with those of the first.
 - A second HEADING line below a row starts a group that has lost its GROUP line. Above the first
   row it's a fault in the header, and the first HEADING line names the columns.
+- A group that the dictionary doesn't name is a fault.
+- The standard dictionary stays out, and so do its rules about particular groups: that PROJ, TRAN,
+  UNIT, TYPE and ABBR are there, and that they list what's used.
 - Rows with no GROUP line, or in a group that the dictionary doesn't name, aren't summarized.
 - A tab is allowed in a value, and is printed as U+FFFD, like any other control character.
 - A column to show that the file doesn't have isn't a fault, since most headings are optional.
