@@ -108,3 +108,48 @@ test "a doubled HEADING line marks the group's rows, and doesn't lose them" {
   file = loca + geol.replace(headings, headings + headings) + "DATA|BH1|0.00|FILL"
   expect marked_in(file) == ["! 11 0.00 m FILL FAULTY HEADER, line 8"]
 }
+
+const two_layers = "DATA|BH1|0.00|CLAY\nDATA|BH1|4.20|CHALK\n"
+
+test "layers under a misspelled or missing GROUP line are counted, and not said to be none" {
+  // The blank line keeps the rows on lines 10 and 11.
+  header = geol.replace("GROUP|GEOL", each("GROUP|GOEL", "GROUP|geol", "GROUP|", "GROUP", ""))
+  expect summary_of(loca + header + two_layers).ends_with("""
+      Layers: none found (see "Rows in no known group")
+
+    Rows in no known group
+    ! 2 rows on lines 10 to 11
+
+
+    """)
+}
+
+test "each group with rows left out has its own line, in the file's order, and they come last" {
+  misspelled = geol.replace("GROUP|GEOL", "GROUP|GOEL")
+  nameless = geol.replace("GROUP|GEOL", "")
+  layer = "DATA|BH9|0.00|PEAT\n"
+  file = [loca, misspelled, two_layers, nameless, layer, geol, layer, misspelled, layer].join("")
+  expect summary_of(file + nameless + two_layers + layer).ends_with("""
+    Rows that match no borehole
+      Layers
+        Line  Top     Soil
+    !     21  0.00 m  PEAT  FAULTY
+
+    Rows in no known group
+    ! 2 rows on lines 10 to 11
+    ! 1 row on line 16
+    ! 1 row on line 26
+    ! 3 rows on lines 31 to 33
+
+
+    """)
+}
+
+test "rows that are left out are counted even if the file has no borehole" {
+  expect summary_of(loca.replace("GROUP|LOCA", "GROUP|LOCO") + "\nDAT|BH2||")
+    == "Rows in no known group\n! 2 rows on lines 5 to 7\n\n"
+}
+
+test "an unknown group with no rows adds nothing to the summary" {
+  expect summary_of(loca + geol.replace("GROUP|GEOL", "GROUP|ISPT")) == summary_of(loca)
+}
