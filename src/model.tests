@@ -114,20 +114,33 @@ fn expected_table(site: Site, rule: Rule, borehole: Text?, faults: [Found]) -> L
   [rule.name, "Line {rule.shown.join(" ")}"] + rows.sorted_by(row => row.0).map(row => row.1)
 }
 
+fn expected_left_out(site: Site) -> List<Text> {
+  site.blocks.filter(block => rule_for(site, block.name) is none).map(block => {
+    match block.records {
+      [only] => "! 1 row on line {only.line}"
+      all => "! {all.size} rows on lines {all[0].line} to {all[all.size - 1].line}"
+    }
+  })
+}
+
 fn expected_summary(site: Site, faults: [Found]) -> List<Text> {
   rules = site.rules.filter(rule => rule.name == "LOCA")
     + site.rules.filter(rule => rule.name != "LOCA" and not rule.shown.is_empty())
+  left_out = expected_left_out(site)
+  nothing = if left_out.is_empty() { "none" } else { `none found (see "Rows in no known group")` }
   var lines = List<Text>()
   for borehole in Set.of(records_of(site, "LOCA").filter_map(record => borehole_of(site, record))) {
     lines.push("Borehole {borehole}")
     for rule in rules {
       rows = expected_table(site, rule, borehole, faults)
-      lines.append(if rows.is_empty() { ["{rule.name}: none"] } else { rows })
+      lines.append(if rows.is_empty() { ["{rule.name}: {nothing}"] } else { rows })
     }
   }
 
   unplaced = rules.flat_map(rule => expected_table(site, rule, none, faults))
-  if unplaced.is_empty() { lines } else { lines + ["Rows that match no borehole"] + unplaced }
+  if not unplaced.is_empty() { lines.append(["Rows that match no borehole"] + unplaced) }
+  if not left_out.is_empty() { lines.append(["Rows in no known group"] + left_out) }
+  lines
 }
 
 fn read_fault(text: Str) -> Found? {

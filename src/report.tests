@@ -6,10 +6,12 @@ import ./validation as validating
 
 data Listed { line: Int, borehole: Text?, is_marked: Bool }
 
+const left_out_heading = "Rows in no known group\n"
+
 // Reads the rows of the summary back from the printed report.
 fn listed_rows(report: Str) -> List<Listed> {
   var rows = List<Listed>(), borehole: Text? = none
-  for text in report.lines() {
+  for text in report.cut_text(left_out_heading).0.lines() {
     if text.strip_prefix("Borehole ") is some(name) { borehole = name }
     if text == "Rows that match no borehole" { borehole = none }
     if text.trim_prefix("!").words().first()?.to_int() is some(line) and not text[0].is_digit() {
@@ -228,4 +230,44 @@ test "whatever header lines a group has, its rows are listed, and marked unless 
 
     headers = headers.flat_map(header => header_lines.map(line => "{header}{line}\n"))
   }
+}
+
+// The lines of the file that are counted as left out, if each group's rows are side by side.
+fn counted_lines(report: Str) -> List<Int> {
+  part = report.cut_text(left_out_heading).1 else return []
+  part.cut_text("\n\n").0.lines().flat_map(text => {
+    numbers = text.words().filter_map(word => word.to_int())
+    lines = List.filled_by(numbers[0], index => numbers[1] + index)
+    expect lines.last() == numbers.last()
+    lines
+  })
+}
+
+// What may stand in place of a GROUP line. None of these names a group that the dictionary has.
+const wrong_group_lines: List<Text> = [
+  "",
+  `"GROUP"`,
+  `"GROUP",""`,
+  `"GROUP","GOEL"`,
+  `"GROUP","geol"`,
+  `"GROUP","GEOL "`,
+]
+
+test "whichever GROUP lines are wrong, their rows are counted, and no others" (seed: u64) {
+  var rng = random.new(seed), file = "", is_wrong = false, expected = List<Int>()
+  for index, line in clean_file.utf8_lossy().lines() {
+    is_group = line.starts_with(`"GROUP"`)
+    if is_group { is_wrong = rng.chance(0.3) }
+    if is_wrong and line.starts_with(`"DATA"`) { expected.push(index + 1) }
+    wrong = wrong_group_lines[rng.below(wrong_group_lines.size)]
+    file.add(if is_group and is_wrong { "{wrong}\r\n" } else { "{line}\r\n" })
+  }
+
+  report = report_on(file)
+  expect counted_lines(report) == expected
+  expect listed_rows(report).map(row => row.line)
+    == listed_rows(report_on(clean_file))
+      .map(row => row.line)
+      .filter(line => not expected.has(line))
+  expect expected.is_empty() or not report.contains(": none\n")
 }

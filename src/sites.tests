@@ -96,13 +96,14 @@ fn some_of(edit rng: Rng, items: [Text], most: Int) -> List<Text> {
 pub fn draw(edit rng: Rng, damage_rate: F64) -> Site {
   var site = Site { rules: draw_rules(edit rng), damage_rate }
 
-  // A group may be left out of the file, or repeated, and MISC isn't in the dictionary.
+  // A group may be left out of the file, or repeated, and MISC and GOEL aren't in the dictionary.
   var names = List<Text>()
   for rule in site.rules {
     if rng.chance(0.9) { names.push(rule.name) }
   }
 
   if names.is_empty() or rng.chance(0.3) { names.push(pick(edit rng, ["LOCA", "SAMP", "MISC"])) }
+  while rng.chance(0.25) { names.push(pick(edit rng, ["MISC", "GOEL"])) }
   for name in shuffled(edit rng, names) { site.add_block(edit rng, name) }
   site
 }
