@@ -1,8 +1,6 @@
 # Notes
 
 ## Open questions about the spec
-- **Should the summary show rows whose GROUP line is missing or misnamed?** Here only the faults
-  tell of them, and a borehole can read "Soil layers: none". They could be listed apart, marked.
 - **Are `.5`, `5.` and `+5` numbers under U and MC?** Here they're faults, as under nDP and nSF,
   though U has no fixed format and a client's checker may take them.
 - **May LOCA have PROJ as its parent, as in the standard dictionary?** Here that makes every
@@ -16,6 +14,9 @@
 4. A row in the summary is marked if it, or its group's header, has a fault.
 5. No row of a summarized group is dropped from the summary, or shown under another borehole.
 6. A damaged line never stops the check or crashes it, and its fault names the right line.
+7. Every row of a file is in a group that the dictionary names, or is counted under "Rows in no
+   known group", and never both.
+8. The summary says a plain `none` only if no row was left out.
 
 ## Other rules
 - A plain number is an optional minus sign and digits, with digits on both sides of any point. So
@@ -42,7 +43,8 @@
 - A group that the dictionary doesn't name is a fault.
 - The standard dictionary stays out, and so do its rules about particular groups: that PROJ, TRAN,
   UNIT, TYPE and ABBR are there, and that they list what's used.
-- Rows with no GROUP line, or in a group that the dictionary doesn't name, aren't summarized.
+- A line of no known kind counts as a row under "Rows in no known group" too, so stray text above
+  the first GROUP line is left out. A large count has commas, as in `1,200 rows`, like the faults'.
 - A tab is allowed in a value, and is printed as U+FFFD, like any other control character.
 - A column to show that the file doesn't have isn't a fault, since most headings are optional.
 - A group can be shown only if it descends from LOCA, and the key of each group on the way has

@@ -44,6 +44,17 @@ an empty value, and `?` is one that the row or its group doesn't have. The exit 
 are no faults, 1 if there are, 2 if the arguments, the dictionary or the file couldn't be read, and 3
 if the report couldn't be written.
 
+A row is *left out* if it has no GROUP line, or the dictionary doesn't name its group. The program
+doesn't guess which group was meant. If any row is left out, each `none` in the summary becomes
+`none found (see "Rows in no known group")`, and the summary ends with a line for each group that has
+such rows, in the file's order. A name that's used twice gets two lines.
+
+```
+Rows in no known group
+! 2 rows on lines 12 to 13
+! 1 row on line 19
+```
+
 ## The dictionary
 It needs an entry for LOCA, which holds the boreholes, and for every other group in the file.
 [examples/site.dict](examples/site.dict) is one to start from. `#` begins a comment.
@@ -101,8 +112,7 @@ as they're split into fields, and from the dictionary as it's read.
   Zero counts as having any number of significant figures, and an empty value fits every type.
 - **No row of a group is lost.** Each DATA line becomes one row, with that line's values. The
   summary lists each row of a summarized group once, under the borehole that it matches, or else
-  among the rows that match none. But if a GROUP line is missing or its name is wrong, the rows
-  below it aren't in their group, and the summary can say that a borehole has none.
+  among the rows that match none.
 - **A listed row is marked `!`** exactly when one of the printed faults is on its line or in its
   header.
 - **Every fault that's found is printed,** and counted in the last line. Once a file has been

@@ -1,7 +1,8 @@
-// Decides what the summary lists: which rows go under each borehole, and which are marked.
+// Decides what the summary lists: which rows go under each borehole, which are marked, and which
+// are only counted.
 import ./dictionary { Dictionary, SummaryColumn, borehole_group }
 import ./faults { Fault, has_fault_at }
-import ./groups { Row, is_faulty, rows_of }
+import ./groups { Groups, Row, is_faulty, rows_of }
 import ./keys { Key, key_of, rows_match }
 import ./validation { Checked }
 
@@ -85,6 +86,21 @@ pub fn arrange(checked: Checked, dictionary: Dictionary) -> List<Part> {
   }
 
   parts
+}
+
+// Returns the rows that are in none of the dictionary's groups, in a run for each header.
+pub fn left_out(groups: Groups, dictionary: Dictionary) -> List<[Row]> {
+  from groups
+  claim every run in result { run.size > 0 }
+
+  var runs = List<[Row]>()
+  for name, group in groups {
+    if not dictionary.entries.has(name) {
+      runs.append(group.rows.chunks_by(row => row.header.line))
+    }
+  }
+
+  runs.sorted_by(run => run[0].line)
 }
 
 fn summarized_groups(dictionary: Dictionary) -> List<Text> {

@@ -9,54 +9,89 @@ import ./validation { Checked }
 
 const faulty_mark = "!"
 const unplaced_heading = "Rows that match no borehole\n"
+const left_out_title = "Rows in no known group"
 
 pub fn write(checked: Checked, dictionary: Dictionary) -> Text {
+  spec runs = layout.left_out(checked.groups, dictionary)
   claim result
-    == layout.arrange(checked, dictionary).flat_map(part => write_part(part).into_bytes())
+    == layout.arrange(checked, dictionary)
+        .flat_map(part => write_part(part, runs.size > 0).into_bytes())
+      + write_left_out(runs).bytes
 
+  left_out = layout.left_out(checked.groups, dictionary)
+  has_left_out = not left_out.is_empty()
   var text = ""
-  for part in layout.arrange(checked, dictionary) { text.add(write_part(part)) }
+  for part in layout.arrange(checked, dictionary) { text.add(write_part(part, has_left_out)) }
+  text.add(write_left_out(left_out))
   text
 }
 
-fn write_part(part: Part) -> Text {
-  // A listing is left out only if it has no rows.
+fn write_left_out(runs: [[Row]]) -> Text {
+  require every run in runs { run.size > 0 }
+
+  if runs.is_empty() { return "" }
+  var text = "{left_out_title}\n"
+  for run in runs { text.add(write_run(run)) }
+  text.add("\n")
+  text
+}
+
+fn write_run(rows: [Row]) -> Text {
+  require rows.size > 0
+
+  first = rows[0].line
+  last = rows[rows.size - 1].line
+  lines = if rows.size == 1 { "line {first}" } else { "lines {first} to {last}" }
+  "{faulty_mark} {rows.size.with_noun("row")} on {lines}\n"
+}
+
+fn write_part(part: Part, has_left_out: Bool) -> Text {
+  // A listing is skipped only if it has no rows.
   spec with_rows = part.listings.filter(listing => not listing.rows.is_empty())
   claim if part.borehole is some(key) {
-    result == write_heading(key).bytes + write_listings(part.listings).bytes + "\n".bytes
+    result
+      == write_heading(key).bytes + write_listings(part.listings, has_left_out).bytes + "\n".bytes
   } else if with_rows.size > 0 {
     result
       == unplaced_heading.bytes
-        + with_rows.flat_map(listing => write_listing(listing).into_bytes())
+        + with_rows.flat_map(listing => write_listing(listing, has_left_out).into_bytes())
         + "\n".bytes
   }
 
   if part.borehole is some(key) {
-    return "{write_heading(key)}{write_listings(part.listings)}\n"
+    return "{write_heading(key)}{write_listings(part.listings, has_left_out)}\n"
   }
 
   listings = part.listings.filter(listing => not listing.rows.is_empty())
-  if listings.is_empty() { "" } else { "{unplaced_heading}{write_listings(listings)}\n" }
+  if listings.is_empty() {
+    ""
+  } else {
+    "{unplaced_heading}{write_listings(listings, has_left_out)}\n"
+  }
 }
 
 fn write_heading(borehole: Key) -> Text {
   "Borehole {printf.replace_control_chars(borehole.join(", "))}\n"
 }
 
-fn write_listings(listings: [Listing]) -> Text {
-  claim result == listings.flat_map(listing => write_listing(listing).into_bytes())
+fn write_listings(listings: [Listing], has_left_out: Bool) -> Text {
+  claim result == listings.flat_map(listing => write_listing(listing, has_left_out).into_bytes())
 
   var text = ""
-  for listing in listings { text.add(write_listing(listing)) }
+  for listing in listings { text.add(write_listing(listing, has_left_out)) }
   text
 }
 
-fn write_listing(listing: Listing) -> Text {
+fn write_listing(listing: Listing, has_left_out: Bool) -> Text {
   claim listing.rows.is_empty()
     or result.ends_with(unicode.format_table(table_of(listing), [:left, :right]))
 
   title = printf.replace_control_chars(listing.title)
-  if listing.rows.is_empty() { return "  {title}: none\n" }
+  if listing.rows.is_empty() {
+    if has_left_out { return "  {title}: none found (see \"{left_out_title}\")\n" }
+    return "  {title}: none\n"
+  }
+
   "  {title}\n{unicode.format_table(table_of(listing), [:left, :right])}"
 }
 

@@ -6,7 +6,7 @@ size=200000
 
 printf 'group LOCA\nkey LOCA_ID\nshow LOCA_FDEP\n' > dictionary
 
-# Takes the shape's name, its number of marked rows, and awk statements that write it.
+# Takes the shape's name, its number of marked lines, and awk statements that write it.
 expect_report() {
   awk -v size="$size" '
     function line(fields) { gsub(/\|/, "\",\"", fields); printf "\"%s\"\r\n", fields }
@@ -23,7 +23,7 @@ expect_report() {
   code=0
   timeout 30 "$PROGRAM" -d dictionary shape.ags > report || code=$?
   if [ "$code" != 1 ] || [ "$(grep -c '^!' report)" != "$2" ]; then
-    echo "$1: exit code $code (124 is too slow), with $(grep -c '^!' report) marked rows"
+    echo "$1: exit code $code (124 is too slow), with $(grep -c '^!' report) marked lines"
     exit 1
   fi
 }
@@ -46,8 +46,11 @@ expect_report "a header line after every row" "$size" '
 expect_report "one group over and over" "$((size - 1))" '
   for (i = 0; i < size; i++) { header("LOCA"); line("DATA|BH" i) }'
 
-expect_report "many unknown groups" 0 '
+expect_report "many unknown groups" "$size" '
   for (i = 0; i < size; i++) { header("G" i); line("DATA|BH1") }'
+
+expect_report "two unknown groups by turns" "$size" '
+  for (i = 0; i < size; i++) { header("G" i % 2); line("DATA|BH1") }'
 
 expect_report "one line of stray quotes" 1 '
   header("LOCA"); wide("DATA", "6\" casing %d", "")'
