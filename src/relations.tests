@@ -19,8 +19,8 @@ fn header(name: Str, headings: Str) -> Text {
   "GROUP|{name}\nHEADING|{headings}\nUNIT{"|".repeat(width)}\nTYPE{"|X".repeat(width)}\n"
 }
 
-fn faults_in(shorthand: Str) -> List<Text> {
-  checked = validation.validate(ags(shorthand), dictionaries.parse(dictionary_text))
+fn faults_in(shorthand: Str, rules: Str = dictionary_text) -> List<Text> {
+  checked = validation.validate(ags(shorthand), dictionaries.parse(rules))
   checked.faults.map(fault => fault.describe())
 }
 
@@ -114,4 +114,34 @@ test "a parent with a fault of its own is still a parent" {
 test "a child needs every heading of its parent's key" {
   expect faults_in(header("LNMC", "SPEC_REF|LOCA_ID") + "DATA|a|BH1\n" + samples + boreholes)
     == ["line 1: the group has no heading SAMP_REF, which is part of its parent's key"]
+}
+
+const project = header("PROJ", "PROJ_ID") + "DATA|P1\n"
+const project_entry = "group PROJ\nkey PROJ_ID\n"
+const loca_under_project = "group LOCA\nparent PROJ\nkey LOCA_ID\n"
+
+test "boreholes needn't name their project, whether or not the dictionary or the file has one" {
+  expect faults_in(project + boreholes, project_entry + loca_under_project) == []
+  expect faults_in(boreholes, each(project_entry, "") + loca_under_project) == []
+}
+
+test "a borehole that does name a project isn't matched against it" {
+  file = project + header("LOCA", "LOCA_ID|PROJ_ID") + "DATA|BH1|P2"
+  expect faults_in(file, project_entry + loca_under_project) == []
+}
+
+test "any other child of PROJ needs its project" {
+  rules = project_entry + loca_under_project + "group NOTE\nparent PROJ\nkey PROJ_ID NOTE_REF"
+  notes = header("NOTE", "PROJ_ID|NOTE_REF") + "DATA|P1|a\nDATA|P2|b\n"
+  expect faults_in(notes + project + boreholes, rules)
+    == [`line 6: no parent: no PROJ row has PROJ_ID "P2"`]
+}
+
+test "a borehole needs any other parent that it's given" {
+  rules = "group SITE\nkey SITE_ID\ngroup LOCA\nparent SITE\nkey LOCA_ID"
+  site = header("SITE", "SITE_ID") + "DATA|S1\n"
+  expect faults_in(boreholes + site, rules)
+    == ["line 1: the group has no heading SITE_ID, which is part of its parent's key"]
+  expect faults_in(header("LOCA", "LOCA_ID|SITE_ID") + "DATA|BH1|S1\nDATA|BH2|S2\n" + site, rules)
+    == [`line 6: no parent: no SITE row has SITE_ID "S2"`]
 }
