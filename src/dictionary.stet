@@ -23,6 +23,10 @@ pub data Entry {
 
 pub type Dictionary { pub readonly entries: Map<Text, Entry> }
   claim @entries.has(borehole_group)
+
+  // No check can ask a borehole to name its project.
+  claim @entries[borehole_group].parent != "PROJ"
+
   claim every name, entry in @entries { is_usable(@entries, name, entry) }
   claim every name, entry in @entries {
     entry.shown.is_empty() or leads_to_boreholes(@entries, name, @entries.size)

@@ -16,8 +16,12 @@ fn agree(a: Record, b: Record, key: [Text]) -> Bool {
   key.all(heading => a.values.has(heading) and a.values.get(heading) == b.values.get(heading))
 }
 
+fn needed_parent(rule: Rule) -> Text? {
+  if rule.name == "LOCA" and rule.parent == "PROJ" { none } else { rule.parent }
+}
+
 fn parent_key(site: Site, rule: Rule) -> List<Text> {
-  site.rules.filter(other => rule.parent == other.name).flat_map(other => other.key)
+  site.rules.filter(other => needed_parent(rule) == other.name).flat_map(other => other.key)
 }
 
 fn header_problems(site: Site, block: Block) -> List<Problem> {
@@ -55,7 +59,7 @@ fn record_problems(site: Site, block: Block, record: Record) -> List<Problem> {
   }
 
   link = parent_key(site, rule)
-  if rule.parent is some(parent)
+  if needed_parent(rule) is some(parent)
       and link.all(heading => record.values.has(heading))
       and not records_of(site, parent).any(other => agree(record, other, link)) {
     problems.push(:orphan)

@@ -124,7 +124,15 @@ fn draw_rules(edit rng: Rng) -> List<Rule> {
     rules.push(Rule { name, parent: parent?.name, key, shown })
   }
 
-  shuffled(edit rng, rules)
+  // These groups don't descend from LOCA, so one may be its parent. So may a PROJ with no entry.
+  var above = List<Rule>()
+  for name in some_of(edit rng, ["PROJ", "SITE"], 2) {
+    key = some_of(edit rng, key_headings, 2)
+    above.push(Rule { name, parent: rng.choice(above)?.name, key, shown: [] })
+  }
+
+  if rng.chance(0.5) { rules[0].parent = pick(edit rng, above.map(rule => rule.name) + ["PROJ"]) }
+  shuffled(edit rng, rules + above)
 }
 
 fn draw_fields(edit rng: Rng) -> List<Field> {
