@@ -3,13 +3,11 @@
 ## Open questions about the spec
 - **Are `.5`, `5.` and `+5` numbers under U and MC?** Here they're faults, as under nDP and nSF,
   though U has no fixed format and a client's checker may take them.
-- **May LOCA have PROJ as its parent, as in the standard dictionary?** Here that makes every
-  borehole faulty, since it has no PROJ_ID. The alternative is to exempt that one link.
 
 ## Rules that must always hold
 1. Two rows are called duplicates when all their key fields match, and only then.
-2. A child row passes only if one parent row matches it on the parent's whole key. It makes no
-   difference where in the file that parent is.
+2. But for LOCA under PROJ, a child row passes only if one parent row matches it on the parent's
+   whole key. It makes no difference where in the file that parent is.
 3. A number passes only if, as written, it has its column's decimal places or significant figures.
 4. A row in the summary is marked if it, or its group's header, has a fault.
 5. No row of a summarized group is dropped from the summary, or shown under another borehole.
@@ -46,6 +44,7 @@
 - A line of no known kind counts as a row under "Rows in no known group" too, so stray text above
   the first GROUP line is left out. A large count has commas, as in `1,200 rows`, like the faults'.
 - A tab is allowed in a value, and is printed as U+FFFD, like any other control character.
+- A second `parent` line in an entry is refused, even if one of them is LOCA's `parent PROJ`.
 - A column to show that the file doesn't have isn't a fault, since most headings are optional.
 - A group can be shown only if it descends from LOCA, and the key of each group on the way has
   LOCA's key fields.

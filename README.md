@@ -73,7 +73,7 @@ It needs an entry for LOCA, which holds the boreholes, and for every other group
 | Setting | Meaning |
 |-|-|
 | `key` | The headings that identify a row. Every group needs this. |
-| `parent` | The group in which each row needs a match, under all the headings of that group's key. Give LOCA none, since its rows don't name their project. |
+| `parent` | The group in which each row needs a match, under all the headings of that group's key. Under LOCA, `parent PROJ` is the same as no parent, whether or not the dictionary or the file has PROJ, since boreholes don't name their project. |
 | `show` | A column for the summary, and optionally its label. Rows are sorted by the number in the first. The group has to be LOCA, or descend from it. |
 | `title` | The group's title in the summary. |
 

@@ -11,6 +11,8 @@ import ./groups { is_group_name, is_heading_name }
 // The group that has a row for each borehole, in every AGS 4 file.
 pub const borehole_group = "LOCA"
 
+const project_group = "PROJ"
+
 pub data SummaryColumn { heading: Text, label: Text }
 
 pub data Entry {
@@ -98,9 +100,13 @@ pub fn parse(text: Str) -> Dictionary {
     }
   }
 
-  if not entries.has(borehole_group) {
-    fail Mistake { line: none, message: "there's no group {borehole_group}, for the boreholes" }
+  edit boreholes = entries.get(borehole_group) else fail Mistake {
+    line: none,
+    message: "there's no group {borehole_group}, for the boreholes",
   }
+
+  // The standard dictionary has this link, but a file holds one project, which no borehole names.
+  if boreholes.parent == project_group { boreholes.parent = none }
 
   for name, entry in entries { check_entry(entries, name, entry) }
   for name, entry in entries { check_summary(entries, name, entry) }

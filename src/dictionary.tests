@@ -32,6 +32,7 @@ test "nothing may be given twice" {
   expect mistake_in(loca + loca) == "line 3: group LOCA is repeated"
   expect mistake_in(loca + "key LOCA_GL") == "line 3: the group already has a key"
   expect mistake_in(loca + "parent A\nparent B") == "line 4: the group already has a parent"
+  expect mistake_in(loca + "parent PROJ\nparent B") == "line 4: the group already has a parent"
   expect mistake_in(loca + "title A\ntitle B") == "line 4: the group already has a title"
   expect mistake_in("group LOCA\nkey A A") == "line 2: the key repeats a heading"
 }
@@ -39,10 +40,17 @@ test "nothing may be given twice" {
 test "every group needs a key" { expect mistake_in("group LOCA") == "line 1: LOCA has no key" }
 
 test "a parent has to be another group that leads to no cycle" {
-  expect mistake_in(loca + "parent PROJ") == "line 1: LOCA's parent PROJ isn't in the dictionary"
+  expect mistake_in(loca + "parent SITE") == "line 1: LOCA's parent SITE isn't in the dictionary"
+  expect mistake_in(loca + "group NOTE\nkey K\nparent PROJ")
+    == "line 3: NOTE's parent PROJ isn't in the dictionary"
   expect mistake_in(loca + "parent LOCA") == "line 1: LOCA descends from itself"
   expect mistake_in(loca + "parent A\ngroup A\nkey K\nparent B\ngroup B\nkey K\nparent A")
     == "line 4: A descends from itself"
+}
+
+test "under LOCA, `parent PROJ` is the same as no parent" {
+  rest = each("", "group PROJ\nkey PROJ_ID", "group PROJ\nparent LOCA\nkey PROJ_ID")
+  expect parse("{loca}parent PROJ\n{rest}") == parse("{loca}\n{rest}")
 }
 
 test "a column is shown under its label, or else its heading" {

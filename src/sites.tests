@@ -131,7 +131,10 @@ fn draw_rules(edit rng: Rng) -> List<Rule> {
     above.push(Rule { name, parent: rng.choice(above)?.name, key, shown: [] })
   }
 
-  if rng.chance(0.5) { rules[0].parent = pick(edit rng, above.map(rule => rule.name) + ["PROJ"]) }
+  if rng.chance(0.5) {
+    rules[0].parent = pick(edit rng, above.map(rule => rule.name) + ["PROJ"])
+  }
+
   shuffled(edit rng, rules + above)
 }
 
