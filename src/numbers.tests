@@ -67,9 +67,15 @@ test "scientific notation has one digit, its places and an exponent" {
   expect is_scientific(each("1.25E-3", "-9.00e+12", "1.20E3", "0.00E0"), 2)
   expect is_scientific("4E5", 0)
   expect not is_scientific(each("1.2E3", "12.50E3", "0.25E3", "1.25", "1.25E", "1.25E+-3"), 2)
+  expect not is_scientific(each("+1.25E3", ".25E3"), 2) and not is_scientific("4.E5", 0)
 }
 
 test "a number of any precision may have an exponent" {
   expect is_number(each("5", "-0.250", "1.5E-7", "12e3"))
   expect not is_number(each("", "abc", "1e", "e5", "1e1.5", "inf"))
+}
+
+test "a number of any precision may have a plus sign, or digits on just one side of its point" {
+  expect is_number(each(".5", "5.", "+5", "+.5", "-.25", "1.e1", ".5E-3"))
+  expect not is_number(each(".", "+", "-.", ".e3", "+e3", "1.2.", "..5", "+-5", "5+"))
 }

@@ -153,3 +153,18 @@ test "rows that are left out are counted even if the file has no borehole" {
 test "an unknown group with no rows adds nothing to the summary" {
   expect summary_of(loca + geol.replace("GROUP|GEOL", "GROUP|ISPT")) == summary_of(loca)
 }
+
+test "numbers with no fixed format are unmarked and in order, however they're written" {
+  layers = ["+5", "1.e1", "2.", ".5", "-.25"].map(top => "DATA|BH1|{top}|CLAY\n").join("")
+  expect summary_of(loca + geol.replace("2DP", each("U", "MC")) + layers).ends_with("""
+      Layers
+        Line  Top     Soil
+          14  -.25 m  CLAY
+          13  .5 m    CLAY
+          12  2. m    CLAY
+          10  +5 m    CLAY
+          11  1.e1 m  CLAY
+
+
+    """)
+}
