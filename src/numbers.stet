@@ -92,13 +92,17 @@ pub spec fn is_written_scientific(text: [u8], places: Int) -> Bool {
 }
 
 pub spec fn is_written_as_number(text: [u8]) -> Bool {
-  is_plain(text)
-    or any letter in 0..text.size { has_exponent_at(text, letter) and is_plain(text[..letter]) }
+  is_free_form(text) or any letter in 0..text.size {
+    has_exponent_at(text, letter) and is_free_form(text[..letter])
+  }
 }
 
-spec fn is_plain(text: [u8]) -> Bool {
-  body = without_sign(text)
-  is_digits(body) or any point in 0..body.size { has_point_at(body, point) }
+// Without its sign and its point, if it has them, it's one or more digits.
+spec fn is_free_form(text: [u8]) -> Bool {
+  body = if text.size > 0 and text[0] is '+' | '-' { text[1..] } else { text }
+  is_digits(body) or any point in 0..body.size {
+    body[point] == '.' and is_digits(body[..point] + body[point + 1..])
+  }
 }
 
 // One digit, and then the places. Only zero may start with 0.

@@ -79,3 +79,13 @@ test "a number of any precision may have a plus sign, or digits on just one side
   expect is_number(each(".5", "5.", "+5", "+.5", "-.25", "1.e1", ".5E-3"))
   expect not is_number(each(".", "+", "-.", ".e3", "+e3", "1.2.", "..5", "+-5", "5+"))
 }
+
+// The summary sorts by `to_float`, so this also shows that it has a value for each of them.
+test "a short text is a number exactly when the standard library can read it as one" {
+  symbols: List<Text> = ["0", "+", "-", ".", "e", " "]
+  var texts: List<Text> = [""]
+  for _ in 0..7 {
+    texts = texts.flat_map(text => symbols.map(symbol => "{text}{symbol}"))
+    expect texts.first_where(text => is_number(text) != (text.to_float() is not none)) is none
+  }
+}

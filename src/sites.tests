@@ -61,6 +61,10 @@ pub table Reading | text: Str    | fits: Str {
   two_places      | "1.50"       | "2DP 3SF U"
   small           | "-0.05"      | "2DP U"
   padded          | "09.50"      | "2DP 3SF U"
+  point_first     | ".5"         | "U"
+  point_last      | "5."         | "U"
+  plus            | "+5"         | "U"
+  loose_power     | "+.5E1"      | "U"
   short_power     | "1.5E-3"     | "1SCI U"
   long_power      | "1.50E3"     | "2SCI U"
   date            | "2026-03-05" | "DT"
