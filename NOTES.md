@@ -1,8 +1,7 @@
 # Notes
 
 ## Open questions about the spec
-- **Are `.5`, `5.` and `+5` numbers under U and MC?** Here they're faults, as under nDP and nSF,
-  though U has no fixed format and a client's checker may take them.
+None.
 
 ## Rules that must always hold
 1. Two rows are called duplicates when all their key fields match, and only then.
@@ -18,11 +17,13 @@
 
 ## Other rules
 - A plain number is an optional minus sign and digits, with digits on both sides of any point. So
-  `+5`, `.5`, `5.` and `1e3` are faults under nDP and nSF, and `007.50` is 2DP. U and MC take a
-  plain number, with or without an exponent.
+  `+5`, `.5`, `5.` and `1e3` are faults under nDP and nSF, and `007.50` is 2DP.
+- Under U and MC, a number is an optional `+` or `-`, then digits with at most one point before,
+  among or after them, then an optional exponent. So `.`, `+` and `.e3` are faults.
 - Zeros that end a whole number may or may not be significant, so `1200` is 2SF, 3SF or 4SF. Zero is
   any nSF, however many zeros it's written with.
-- nSCI has one digit before the point, which is 0 only in zero, and n digits after it.
+- nSCI is a plain number and an exponent. It has one digit before the point, which is 0 only in
+  zero, and n digits after it.
 - DT needs an ISO 8601 unit: `yyyy-mm-ddThh:mm:ss.sss`, from its year or its hour up to any later
   part. A time's unit may end with a zone, such as `Z(+hh:mm)`, and then its values need `Z` or an
   offset. T needs `hh:mm:ss`, `hh:mm` or `mm:ss`. YN takes either case.

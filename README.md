@@ -83,7 +83,7 @@ It needs an entry for LOCA, which holds the boreholes, and for every other group
 - **Keys and parents,** compared as written, in any order of rows, columns and groups.
 - **Data types:** nDP, nSF, nSCI, U, DT, T, DMS and YN. MC only has to be a number. X, XN, ID, PA,
   PT, PU and RL take any text, and any value may be empty. `0.0120` is 3SF and 4DP, `5` isn't 2SF,
-  and `1200` passes as 2SF, 3SF or 4SF.
+  and `1200` passes as 2SF, 3SF or 4SF. `.5`, `5.` and `+5` are numbers only under U and MC.
 
 **Left out:** the standard AGS dictionary and file attachments. So it doesn't check which groups and
 fields are required, the order of headings or their prefixes, pick lists (ABBR, UNIT and TYPE),
@@ -107,9 +107,10 @@ as they're split into fields, and from the dictionary as it's read.
   value that doesn't fit, is a duplicate by its group's own key or has no such parent row, or when
   it starts a group that lacks a key's heading or isn't in the dictionary.
 - **Precision.** A column has the type that its code on the TYPE line declares. nDP, nSF and nSCI
-  accept exactly the numbers that are written with that precision, and U and MC those of any
-  precision. In all of them, a number has no leading `+`, and has digits on both sides of any point.
-  Zero counts as having any number of significant figures, and an empty value fits every type.
+  accept exactly the numbers that are written with that precision, with no leading `+`, and with
+  digits on both sides of any point. U and MC accept exactly an optional sign, then one or more
+  digits with at most one point before, among or after them, then an optional exponent. Zero counts
+  as having any number of significant figures, and an empty value fits every type.
 - **No row of a group is lost.** Each DATA line becomes one row, with that line's values. The
   summary lists each row of a summarized group once, under the borehole that it matches, or else
   among the rows that match none.

@@ -54,20 +54,23 @@ pub fn is_scientific(text: [u8], places: Size) -> Bool {
     and (number.whole[0] != '0' or number.fraction.all(digit => digit == '0'))
 }
 
-// A plain number of any precision, with or without an exponent.
+// This fixes no format, so `+5`, `.5` and `5.` pass too, with or without an exponent.
 pub fn is_number(text: [u8]) -> Bool {
   claim result == is_written_as_number(text)
 
   (mantissa, exponent) = text.cut_in(exponent_letters)
   if exponent is some(power) and not is_exponent(power) { return false }
-  parse(mantissa) is not none
+  (whole, after_point) = unsigned(mantissa).cut('.')
+  fraction = after_point else return all_digits(whole)
+  if whole.is_empty() { return all_digits(fraction) }
+  all_digits(whole) and (fraction.is_empty() or all_digits(fraction))
 }
 
 const exponent_letters = ascii_set("Ee")
 
-fn is_exponent(text: [u8]) -> Bool {
-  all_digits(text.strip_prefix("-") else text.strip_prefix("+") else text)
-}
+fn is_exponent(text: [u8]) -> Bool { all_digits(unsigned(text)) }
+
+fn unsigned(text: [u8]) -> [u8] { text.strip_prefix("-") else text.strip_prefix("+") else text }
 
 // The terms that the claims use. They share no code with the functions above.
 
