@@ -99,7 +99,7 @@ as they're split into fields, and from the dictionary as it's read.
 - **A row with no fault is sound.** If neither its line nor its header has a fault, it has a value
   for each column, and each value fits its column's type. It has all its key fields, and no other
   row of its group matches it in all of them. If its group has a parent, one of that parent's rows
-  matches it on the parent's whole key.
+  matches it on the parent's whole key. PROJ never counts as LOCA's parent.
 - **A file that passes has no stray rows.** If it has no faults, each row of a summarized group
   matches one of its boreholes.
 - **No group descends from itself,** so rows can't vouch for each other as parents.
@@ -114,6 +114,9 @@ as they're split into fields, and from the dictionary as it's read.
 - **No row of a group is lost.** Each DATA line becomes one row, with that line's values. The
   summary lists each row of a summarized group once, under the borehole that it matches, or else
   among the rows that match none.
+- **Each row that's left out is counted once** under "Rows in no known group", and no row of a group
+  that the dictionary names is. A group with no rows under a borehole reads a plain `none` exactly
+  when no row was left out.
 - **A listed row is marked `!`** exactly when one of the printed faults is on its line or in its
   header.
 - **Every fault that's found is printed,** and counted in the last line. Once a file has been
@@ -124,12 +127,15 @@ as they're split into fields, and from the dictionary as it's read.
 
 Where the proofs stop, these are only tested:
 - Opening the files that the command names, reading the dictionary's text, and splitting the file
-  into lines and fields. That a sound dictionary is accepted is only tested too.
+  into lines and fields. That a sound dictionary is accepted, and keeps every link but LOCA's to
+  PROJ, is only tested too.
 - That each mistake in syntax is reported, and that sound syntax never is. The proofs only show that
   a row which can't be checked has a fault.
 - Which dates, times and angles are valid. The proofs only show that DT, T and DMS get those checks.
 - The text that's printed for each fault, including its line number, and the order of faults and
   of rows.
+- That the rows left out get one line for each group, in the file's order, with the right line
+  numbers.
 - The text of the summary's headings and values, and its alignment, which a library does.
 
 No rule is left to a check at run time. The tests compare whole reports with two plain models. One

@@ -93,14 +93,37 @@ pub fn left_out(groups: Groups, dictionary: Dictionary) -> List<[Row]> {
   from groups
   claim every run in result { run.size > 0 }
 
+  // Each row of an unknown group is in the runs once, and no row of a known group is.
+  claim every row: Row {
+    result.sum(run => run.count_of(row))
+      == groups.keys().sum(name => unknown_rows(groups, dictionary, name).count_of(row))
+  }
+
+  claim result.is_empty()
+    == every name, group in groups { dictionary.entries.has(name) or group.rows.is_empty() }
+
   var runs = List<[Row]>()
-  for name, group in groups {
-    if not dictionary.entries.has(name) {
-      runs.append(group.rows.chunks_by(row => row.header.line))
+  names = groups.keys()
+  for done, name in names {
+    invariant every row: Row {
+      runs.sum(run => run.count_of(row))
+        == names[..done].sum(each => unknown_rows(groups, dictionary, each).count_of(row))
     }
+
+    if not dictionary.entries.has(name) { runs.append(by_header(rows_of(groups, name))) }
   }
 
   runs.sorted_by(run => run[0].line)
+}
+
+fn by_header(rows: [Row]) -> List<[Row]> {
+  claim every run in result { run.size > 0 }
+  claim result.is_empty() == rows.is_empty()
+  claim every row: Row { result.sum(run => run.count_of(row)) == rows.count_of(row) }
+
+  runs = rows.chunks_by(row => row.header.line)
+  proof counts_add_up(runs)
+  runs
 }
 
 fn summarized_groups(dictionary: Dictionary) -> List<Text> {
@@ -225,6 +248,10 @@ spec fn is_listing_for(listing: Listing, place: Key?, checked: Checked, headings
   is_permutation(rows_in(listing.rows), expected) and are_marked_by(listing.rows, checked.faults)
 }
 
+spec fn unknown_rows(groups: Groups, dictionary: Dictionary, name: Str) -> [Row] {
+  if dictionary.entries.has(name) { [] } else { rows_of(groups, name) }
+}
+
 spec fn rows_in(rows: [Listed]) -> [Row] { rows.map(listed => listed.row) }
 
 spec fn are_marked_by(rows: [Listed], faults: [Fault]) -> Bool {
@@ -290,4 +317,12 @@ proof fn has_a_place(row: Row, headings: [Text], boreholes: Set<Key>, all_places
 
   prove all_places.has(none)
   prove every key in boreholes { all_places.has(key) }
+}
+
+proof fn counts_add_up(runs: [[Row]]) {
+  claim every row: Row {
+    runs.sum(run => run.count_of(row)) == runs.flat_map(run => run).count_of(row)
+  }
+
+  if runs.size > 0 { counts_add_up(runs[..runs.size - 1]) }
 }

@@ -28,6 +28,11 @@ pub fn write(checked: Checked, dictionary: Dictionary) -> Text {
 
 fn write_left_out(runs: [[Row]]) -> Text {
   require every run in runs { run.size > 0 }
+  claim runs.is_empty()
+    or result
+      == "Rows in no known group\n".bytes
+        + runs.flat_map(run => write_run(run).into_bytes())
+        + "\n".bytes
 
   if runs.is_empty() { return "" }
   var text = "{left_out_title}\n"
@@ -38,6 +43,7 @@ fn write_left_out(runs: [[Row]]) -> Text {
 
 fn write_run(rows: [Row]) -> Text {
   require rows.size > 0
+  claim result.starts_with("! ".bytes + rows.size.with_noun("row").bytes)
 
   first = rows[0].line
   last = rows[rows.size - 1].line
@@ -85,6 +91,7 @@ fn write_listings(listings: [Listing], has_left_out: Bool) -> Text {
 fn write_listing(listing: Listing, has_left_out: Bool) -> Text {
   claim listing.rows.is_empty()
     or result.ends_with(unicode.format_table(table_of(listing), [:left, :right]))
+  claim if listing.rows.is_empty() { result.ends_with(": none\n") == not has_left_out }
 
   title = printf.replace_control_chars(listing.title)
   if listing.rows.is_empty() {
