@@ -41,7 +41,6 @@ fn row_faults(row: Row) -> List<Fault> {
   var faults = List<Fault>()
   for index, column in row.header.columns {
     invariant faults.size == range_list(0, index).count(done => is_bad_value(row, done))
-    invariant faults.is_empty() == every done in 0..index { not is_bad_value(row, done) }
 
     value = row.values[index]
     if column.data_type is some(data_type) and not data_type.allows(value, column.unit) {
