@@ -13,6 +13,8 @@ const dictionary_text = """
     key LOCA_ID
     show LOCA_FDEP Depth
     show LOCA_STAR Started
+  group PROJ
+    key PROJ_ID
   """
 
 // Lines 1 to 5.
@@ -152,6 +154,11 @@ test "rows that are left out are counted even if the file has no borehole" {
 
 test "an unknown group with no rows adds nothing to the summary" {
   expect summary_of(loca + geol.replace("GROUP|GEOL", "GROUP|ISPT")) == summary_of(loca)
+}
+
+test "a group that the dictionary names but doesn't show isn't left out" {
+  project = "GROUP|PROJ\nHEADING|PROJ_ID\nUNIT|\nTYPE|ID\nDATA|P1"
+  expect summary_of(loca + project).ends_with("  Layers: none\n\n")
 }
 
 test "numbers with no fixed format are unmarked and in order, however they're written" {

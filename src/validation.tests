@@ -27,3 +27,17 @@ test "values aren't judged by types that may belong to other columns" {
   expect faults_in(loca.replace("ID|2DP", "2DP") + "DATA|BH1|9.00|10.0")
     == ["line 4: the line has 2 values for 3 headings"]
 }
+
+test "a loosely written number passes only under a type that fixes no format" {
+  header = "GROUP|LOCA\nHEADING|LOCA_ID|LOCA_MC|LOCA_DP|LOCA_SF\nUNIT||||\nTYPE|X|MC|1DP|1SF\n"
+  rows = "DATA|a|+.5|.5|5\nDATA|b|.|0.5|5.\nDATA|c|+|+0.5|0.5\nDATA|d|.e3||\nDATA|e|1.2.||"
+  expect faults_in(header + rows) == [
+    `line 5: LOCA_DP ".5" isn't a number with 1 decimal place`,
+    `line 6: LOCA_MC "." isn't a number`,
+    `line 6: LOCA_SF "5." isn't a number with 1 significant figure`,
+    `line 7: LOCA_MC "+" isn't a number`,
+    `line 7: LOCA_DP "+0.5" isn't a number with 1 decimal place`,
+    `line 8: LOCA_MC ".e3" isn't a number`,
+    `line 9: LOCA_MC "1.2." isn't a number`,
+  ]
+}
