@@ -1,7 +1,9 @@
 # Notes
 
 ## Open questions about the spec
-None.
+- **Are rows left out if their GROUP line is missing just below a known group that has no rows?**
+  Here they aren't. That looks like one group with a doubled header, so they're faulty rows of that
+  group, and a borehole can still read a plain `none`. Splitting them off would change the faults.
 
 ## Rules that must always hold
 1. Two rows are called duplicates when all their key fields match, and only then.
