@@ -1,9 +1,9 @@
 # Notes
 
 ## Open questions about the spec
-- **Are rows left out if their GROUP line is missing just below a known group that has no rows?**
-  Here they aren't. That looks like one group with a doubled header, so they're faulty rows of that
-  group, and a borehole can still read a plain `none`. Splitting them off would change the faults.
+- **Does a row that's set aside count toward "exactly one" matching LOCA row or parent row?** Here it
+  does, since its key still matches. So if one of two duplicates is set aside, the other gives no end
+  and sets no limit. Both are faults already.
 
 ## Rules that must always hold
 1. Two rows are called duplicates when all their key fields match, and only then.
@@ -16,6 +16,10 @@
 7. Every row of a file is in a group that the dictionary names, or is counted under "Rows in no
    known group", and never both.
 8. The summary says a plain `none` only if no row was left out.
+9. In a file with no faults, a borehole's layers, if it has any, cover each depth from 0 to its known
+   end exactly once, and no checked depth lies below that end.
+10. Both of two overlapping layers are faulty, wherever they are in the file.
+11. Depth settings never remove or change another fault.
 
 ## Other rules
 - A plain number is an optional minus sign and digits, with digits on both sides of any point. So
@@ -49,5 +53,12 @@
 - A tab is allowed in a value, and is printed as U+FFFD, like any other control character.
 - A second `parent` line in an entry is refused, even if one of them is LOCA's `parent PROJ`.
 - A column to show that the file doesn't have isn't a fault, since most headings are optional.
-- A group can be shown only if it descends from LOCA, and the key of each group on the way has
-  LOCA's key fields.
+- A group can be shown, or have `extent` or `layers`, only if it descends from LOCA, and the key of
+  each group on the way has LOCA's key fields. A refused depth setting is named by its own line.
+- Each header of a repeated group needs its own depth columns in m, and only the rows under one that
+  lacks them are set aside. If a UNIT line is missing or has the wrong width, no column is in m.
+- A borehole whose LOCA row is duplicated or set aside has no known end, but its layers are still
+  checked for overlaps, and for gaps above the deepest base.
+- A row that's cut short before its borehole's key is in no borehole, so it hides no gap.
+- A layer with no thickness overlaps one that it's strictly inside, and splits a gap in two.
+- A row is compared with its own parent only, even if that has no depths and the next one up does.
