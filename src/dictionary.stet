@@ -3,6 +3,7 @@
 //     group GEOL
 //       parent LOCA
 //       key LOCA_ID GEOL_TOP GEOL_BASE
+//       layers GEOL_TOP GEOL_BASE
 //       title Soil layers
 //       show GEOL_TOP Top
 //       show GEOL_DESC Description
@@ -15,12 +16,22 @@ const project_group = "PROJ"
 
 pub data SummaryColumn { heading: Text, label: Text }
 
+pub table DepthKind | expected: Str {
+  depth             | "one heading, for the borehole's end"
+  extent            | "the heading of a top, and optionally of a base"
+  layers            | "the headings of a top and a base"
+}
+
+// `top` and `base` are headings. A borehole's end is read like a top that has no base.
+pub data DepthSetting { line: Int, kind: DepthKind, top: Text, base: Text? }
+
 pub data Entry {
   line: Int,  // where its `group` setting is
   parent: Text? = none,
   key: List<Text> = [],
   title: Text? = none,
   shown: List<SummaryColumn> = [],
+  depths: DepthSetting? = none,
 }
 
 pub type Dictionary { pub readonly entries: Map<Text, Entry> }
@@ -110,6 +121,7 @@ pub fn parse(text: Str) -> Dictionary {
 
   for name, entry in entries { check_entry(entries, name, entry) }
   for name, entry in entries { check_summary(entries, name, entry) }
+  for name, entry in entries { check_depths(entries, name, entry) }
   Dictionary { entries }
 }
 
@@ -119,12 +131,39 @@ fn Entry.set(edit self, setting: Str, words: [Str], line: Int) {
     "key" if @key.is_empty() => @key = key_fields(words, line)
     "title" if @title is none => @title = title_of(words, line)
     "show" => @shown.push(summary_column(words, line))
+    "depth" => @set_depths(:depth, words, line)
+    "extent" => @set_depths(:extent, words, line)
+    "layers" => @set_depths(:layers, words, line)
     "parent" | "key" | "title" => fail Mistake {
       line,
       message: "the group already has a {setting}",
     }
-    else => fail Mistake { line, message: "`{setting}` isn't group, parent, key, title or show" }
+    else => fail Mistake {
+      line,
+      message: "`{setting}` isn't group, parent, key, title, show, depth, extent or layers",
+    }
   }
+}
+
+fn Entry.set_depths(edit self, kind: DepthKind, words: [Str], line: Int) {
+  if @depths is some(earlier) {
+    fail Mistake { line, message: "the group already has `{earlier.kind.name}`" }
+  }
+
+  has_right_count = match kind {
+    :depth => words.size == 1
+    :extent => words.size is 1 | 2
+    :layers => words.size == 2
+  }
+
+  if not has_right_count { fail Mistake { line, message: "expected {kind.expected}" } }
+  top = heading_name(words[0], line)
+  base = words.get(1).map(word => heading_name(word, line))
+  if base == top {
+    fail Mistake { line, message: "`{kind.name}` repeats a heading" }
+  }
+
+  @depths = DepthSetting { line, kind, top, base }
 }
 
 fn group_name(words: [Str], line: Int) -> Text {
@@ -188,8 +227,6 @@ fn is_own_ancestor(entries: Map<Text, Entry>, name: Str) -> Bool {
   false
 }
 
-// The summary places a row by the borehole's key fields, so each link from the row up to its
-// borehole has to check them.
 fn check_summary(entries: Map<Text, Entry>, name: Str, entry: Entry) {
   require entries.has(borehole_group)
   claim if succeeds {
@@ -202,6 +239,31 @@ fn check_summary(entries: Map<Text, Entry>, name: Str, entry: Entry) {
     if entry.title is none { return }
     fail Mistake { line, message: "{name} has a title, but shows no columns" }
   }
+
+  check_links(entries, name, line, "show {name} under a borehole")
+}
+
+fn check_depths(entries: Map<Text, Entry>, name: Str, entry: Entry) {
+  require entries.has(borehole_group)
+
+  DepthSetting { line, kind, .. } = entry.depths else return
+  if name == borehole_group {
+    if kind == :depth { return }
+    fail Mistake { line, message: "{name} can have `depth`, but not `{kind.name}`" }
+  }
+
+  if kind == :depth {
+    fail Mistake { line, message: "only {borehole_group} can have `depth`" }
+  }
+
+  check_links(entries, name, line, "check the depths of the group on line {entry.line}")
+}
+
+// A row is placed by the borehole's key fields, so each link from the row up to its borehole has to
+// check them.
+fn check_links(entries: Map<Text, Entry>, name: Str, line: Int, purpose: Str) {
+  require entries.has(borehole_group), name != borehole_group
+  claim if succeeds { leads_to_boreholes(entries, name, entries.size) }
 
   needed = entries[borehole_group].key
   var child = name
@@ -216,7 +278,6 @@ fn check_summary(entries: Map<Text, Entry>, name: Str, entry: Entry) {
     child = parent
   }
 
-  message =
-    "to show {name} under a borehole, {child} needs a parent whose key has {needed.join(" ")}"
+  message = "to {purpose}, {child} needs a parent whose key has {needed.join(" ")}"
   fail Mistake { line, message }
 }

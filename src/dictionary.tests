@@ -23,7 +23,8 @@ test "a malformed line is refused" {
   expect mistake_in("group LOCA\nkey") == "line 2: expected the headings of the key"
   expect mistake_in("group LOCA\nkey A, B")
     == "line 2: `A,` isn't 1 to 9 capital letters, digits or underscores"
-  expect mistake_in(loca + "keys A") == "line 3: `keys` isn't group, parent, key, title or show"
+  expect mistake_in(loca + "keys A")
+    == "line 3: `keys` isn't group, parent, key, title, show, depth, extent or layers"
   expect mistake_in(loca + "title") == "line 3: expected a title"
   expect mistake_in(loca + "show") == "line 3: expected a heading to show"
 }
@@ -82,6 +83,53 @@ test "a group isn't shown unless every link above it checks the borehole too" {
   expect mistake_in(shown + "parent LOCA") == "none"
   expect mistake_in(shown) == refusal
   expect mistake_in(shown + "parent BOX\ngroup BOX\nparent LOCA\nkey BOX_ID") == refusal
+}
+
+const geol = loca + "group GEOL\nparent LOCA\nkey LOCA_ID\n"
+
+test "a group's depths are named by `depth`, `extent` or `layers`" {
+  expect parse(loca).entries["LOCA"].depths is none
+  expect parse(loca + "depth END").entries["LOCA"].depths
+    == DepthSetting { line: 3, kind: :depth, top: "END", base: none }
+  expect parse(geol + "extent TOP").entries["GEOL"].depths
+    == DepthSetting { line: 6, kind: :extent, top: "TOP", base: none }
+  expect parse(geol + "extent TOP BASE").entries["GEOL"].depths
+    == DepthSetting { line: 6, kind: :extent, top: "TOP", base: "BASE" }
+  expect parse(geol + "layers TOP BASE").entries["GEOL"].depths
+    == DepthSetting { line: 6, kind: :layers, top: "TOP", base: "BASE" }
+}
+
+test "a depth setting needs the right number of different headings" {
+  expect mistake_in(loca + each("depth", "depth A B"))
+    == "line 3: expected one heading, for the borehole's end"
+  expect mistake_in(geol + each("extent", "extent A B C"))
+    == "line 6: expected the heading of a top, and optionally of a base"
+  expect mistake_in(geol + each("layers", "layers A", "layers A B C"))
+    == "line 6: expected the headings of a top and a base"
+  expect mistake_in(geol + each("extent a", "layers A a"))
+    == "line 6: `a` isn't 1 to 9 capital letters, digits or underscores"
+  expect mistake_in(geol + "extent A A") == "line 6: `extent` repeats a heading"
+  expect mistake_in(geol + "layers A A") == "line 6: `layers` repeats a heading"
+}
+
+test "a group has at most one depth setting" {
+  expect mistake_in(loca + "depth A\ndepth B") == "line 4: the group already has `depth`"
+  expect mistake_in(geol + "layers A B\n" + each("extent A B", "layers C D", "depth A"))
+    == "line 7: the group already has `layers`"
+}
+
+test "`depth` is for the boreholes, and the other two for the groups below them" {
+  expect mistake_in(geol + "depth A") == "line 6: only LOCA can have `depth`"
+
+  kind = each("extent", "layers")
+  expect mistake_in("{loca}{kind} A B") == "line 3: LOCA can have `depth`, but not `{kind}`"
+
+  tests = "{loca}group LNMC\nparent SAMP\nkey K\n{kind} A B\ngroup SAMP\n"
+  refusal = "line 6: to check the depths of the group on line 3"
+  expect mistake_in(tests + "key LOCA_ID\nparent LOCA") == "none"
+  expect mistake_in(tests + "key LOCA_ID") == "{refusal}, SAMP needs a parent whose key has LOCA_ID"
+  expect mistake_in(tests + "key K\nparent LOCA")
+    == "{refusal}, LNMC needs a parent whose key has LOCA_ID"
 }
 
 type KeySize = Int where 1 <= it <= 20
