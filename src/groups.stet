@@ -14,6 +14,7 @@ pub data Row { line: Int, header: Frozen<Header>, values: List<Text> }
 
 // Returns none if the header has no such heading, or the row ends before it.
 pub fn Row.value(self, heading: Str) -> Str? {
+  from self
   claim every i, column in @header.columns {
     if column.heading == heading and every j in 0..i { @header.columns[j].heading != heading } {
       if i < @values.size { result == @values[i] } else { result is none }

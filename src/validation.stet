@@ -1,5 +1,6 @@
 // Runs every check on a file.
 import ./data_types { fits }
+import ./depth_checks
 import ./dictionary { Dictionary, borehole_group, leads_to_boreholes }
 import ./faults { Fault, has_fault_at, in_line_order }
 import ./groups { Group, Groups, Row, is_complete, are_rows_complete_or_faulty, is_faulty, rows_of }
@@ -27,11 +28,13 @@ pub fn validate(file: [u8], dictionary: Dictionary) -> Checked {
   claim identical(result.groups, syntax.groups)
 
   // Every fault that a check finds is in the list, once.
+  spec depth_faults = depth_checks.check_all(syntax.groups, dictionary)
   claim is_permutation(
     result.faults,
     syntax.faults
       + values.check_all(result.groups)
-      + relations.check_all(result.groups, dictionary),
+      + relations.check_all(result.groups, dictionary)
+      + depth_faults,
   )
 
   // A line is faulty for these reasons, and no other.
@@ -39,12 +42,14 @@ pub fn validate(file: [u8], dictionary: Dictionary) -> Checked {
     has_fault_at(result.faults, line)
       == (has_fault_at(syntax.faults, line)
         or has_bad_value_at(result.groups, line)
-        or is_unmatched_at(result.groups, dictionary, line))
+        or is_unmatched_at(result.groups, dictionary, line)
+        or has_fault_at(depth_faults, line))
   }
 
   var checked = check_syntax(file)
   checked.faults.append(values.check_all(checked.groups))
   checked.faults.append(relations.check_all(checked.groups, dictionary))
+  checked.faults.append(depth_checks.check_all(checked.groups, dictionary))
   checked.faults = in_line_order(checked.faults)
   proof unreported_rows_are_sound(checked.groups, dictionary, syntax.faults, checked.faults)
   proof shown_rows_are_in_boreholes(checked.groups, dictionary, checked.faults)
@@ -117,10 +122,11 @@ proof fn unreported_rows_are_sound(
 ) {
   require are_rows_complete_or_faulty(groups, syntax)
   require every line: Int {
-    has_fault_at(faults, line)
-      == (has_fault_at(syntax, line)
+    if has_fault_at(syntax, line)
         or has_bad_value_at(groups, line)
-        or is_unmatched_at(groups, dictionary, line))
+        or is_unmatched_at(groups, dictionary, line) {
+      has_fault_at(faults, line)
+    }
   }
 
   claim every name, group in groups {

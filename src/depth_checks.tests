@@ -1,0 +1,96 @@
+import ./dictionary as dictionaries
+import ./helpers { ags }
+import ./validation
+
+const rules = """
+  group LOCA
+    key ID
+    depth END
+  group GEOL
+    parent LOCA
+    key ID TOP BASE
+    layers TOP BASE
+  group BKFL
+    parent LOCA
+    key ID TOP
+    layers TOP BASE
+  group SAMP
+    parent LOCA
+    key ID TOP
+    extent TOP BASE
+  group LNMC
+    parent SAMP
+    key ID TOP SPEC
+    extent SPEC
+  """
+
+// Each group has four lines of header, and no blank line follows it.
+fn faults_in(shorthand: Str) -> List<Text> {
+  validation.validate(ags(shorthand), dictionaries.parse(rules)).faults
+    .map(fault => fault.describe())
+}
+
+// Spaces separate the rows. Each starts with its borehole's ID, and its other columns are in m.
+fn group_of(name: Str, headings: Str, rows: Str) -> Text {
+  count = headings.split('|').count()
+  "GROUP|{name}\nHEADING|ID|{headings}\nUNIT|{"|m".repeat(count)}\nTYPE|ID{"|U".repeat(count)}\n"
+    + rows.words().map(row => "DATA|{row}\n").join("")
+}
+
+fn loca(rows: Str) -> Text { group_of("LOCA", "END", rows) }
+fn geol(rows: Str) -> Text { group_of("GEOL", "TOP|BASE", rows) }
+fn samp(rows: Str) -> Text { group_of("SAMP", "TOP|BASE", rows) }
+
+test "a depth column has to be there, in m" {
+  expect faults_in(each(group_of("LOCA", "GL", "A|9"), loca("A|9").replace("|m", "|M")))
+    == ["line 1: the group has no column END in m"]
+  expect faults_in(loca("A|9") + group_of("BKFL", "TOP", "A|1"))
+    == ["line 6: the group has no column BASE in m"]
+}
+
+test "the rows under a header with a wrong unit aren't judged" {
+  expect faults_in(loca("A|9") + samp("A|-1|2 A|3|2 A|30|31").replace("|m", "|ft"))
+    == ["line 6: the group has no column TOP in m", "line 6: the group has no column BASE in m"]
+}
+
+test "each header of a repeated group is judged by itself" {
+  expect faults_in(loca("A|9") + samp("A|3|2").replace("m|m", "m|") + samp("A|5|4")) == [
+    "line 6: the group has no column BASE in m",
+    "line 11: group SAMP is repeated from line 6",
+    `line 15: BASE "4" is above TOP "5"`,
+  ]
+}
+
+test "an extent's base column may be missing, and any of its depths or an end may be empty" {
+  expect faults_in(loca("A|9") + group_of("SAMP", "TOP", "A|1")) == []
+  expect faults_in(loca("A|9 B|") + samp("A|1| A||2 B||")) == []
+}
+
+test "a depth has no sign or exponent, and a layer needs both of its own" {
+  expect faults_in(loca("A|+9") + geol("A|-1.00|") + samp("A|5|1e0")) == [
+    `line 5: END "+9" isn't a depth`,
+    `line 10: TOP "-1.00" isn't a depth`,
+    `line 10: BASE "" isn't a depth`,
+    `line 15: BASE "1e0" isn't a depth`,
+  ]
+}
+
+test "a base may equal its top, but not be above it" {
+  expect faults_in(loca("A|20") + samp("A|4.20|4.2 A|10|9.50"))
+    == [`line 11: BASE "9.50" is above TOP "10"`]
+}
+
+test "a row of the wrong width has no depths to judge" {
+  expect faults_in(loca("A|9") + geol("A|-1 A|30|20|")) == [
+    "line 10: the line has 2 values for 3 headings",
+    "line 11: the line has 4 values for 3 headings",
+  ]
+}
+
+test "on one line, a depth's fault follows the others" {
+  expect faults_in(loca("A|9") + samp("B|x|")) == [
+    `line 10: TOP "x" isn't a number`,
+    `line 10: no parent: no LOCA row has ID "B"`,
+    `line 10: TOP "x" isn't a depth`,
+  ]
+}
