@@ -40,6 +40,7 @@ fn group_of(name: Str, headings: Str, rows: Str) -> Text {
 fn loca(rows: Str) -> Text { group_of("LOCA", "END", rows) }
 fn geol(rows: Str) -> Text { group_of("GEOL", "TOP|BASE", rows) }
 fn samp(rows: Str) -> Text { group_of("SAMP", "TOP|BASE", rows) }
+fn lnmc(rows: Str) -> Text { group_of("LNMC", "TOP|SPEC", rows) }
 
 test "a depth column has to be there, in m" {
   expect faults_in(each(group_of("LOCA", "GL", "A|9"), loca("A|9").replace("|m", "|M")))
@@ -92,5 +93,43 @@ test "on one line, a depth's fault follows the others" {
     `line 10: TOP "x" isn't a number`,
     `line 10: no parent: no LOCA row has ID "B"`,
     `line 10: TOP "x" isn't a depth`,
+  ]
+}
+
+test "each depth is compared with its borehole's end, and then with its parent" {
+  samples = samp("A|1.00|1.45 A|2.80|3.25 A|12.00|12.5").replace("|U", "|2DP")
+  specimens = lnmc("A|1.00|11.10 A|1.00|0.90 A|2.80|2.90 A|1.10|2.00")
+  expect faults_in(loca("A|3.00") + samples + specimens) == [
+    `line 11: BASE "3.25" is below the borehole's end, 3.00 m`,
+    `line 12: BASE "12.5" isn't a number with 2 decimal places`,
+    `line 12: TOP "12.00" is below the borehole's end, 3.00 m`,
+    `line 12: BASE "12.5" is below the borehole's end, 3.00 m`,
+    `line 17: SPEC "11.10" is below the borehole's end, 3.00 m`,
+    `line 17: SPEC "11.10" is outside its parent, on line 10`,
+    `line 18: SPEC "0.90" is outside its parent, on line 10`,
+    `line 20: no parent: no SAMP row has ID "A", TOP "1.10"`,
+  ]
+}
+
+test "a depth may be right at a limit, and an empty top or base sets none" {
+  specimens = lnmc("A|1|1.0 A|1|1.450 A|1| A|9|11 A||0 A||3.1")
+  expect faults_in(specimens + samp("A|1|1.45 A|9| A||3 A|12|12.0") + loca("A|12.00"))
+    == [`line 10: SPEC "3.1" is outside its parent, on line 17`]
+}
+
+test "an end is known only from a single LOCA row that isn't set aside" {
+  boreholes = loca(each("A|5 A|8", "A|5 A|-8", "A|", "A|+5", "A|5|"))
+  expect faults_in(boreholes + samp("A|30|31")) == faults_in(boreholes)
+}
+
+test "a parent sets limits only if it's the single match, and isn't set aside" {
+  parents = loca("A|9") + samp(each("A|1|2 A|1|3", "A|1|2 A|1|0", "A|1|0", "A|1|2|"))
+  expect faults_in(parents + lnmc("A|1|5")) == faults_in(parents)
+}
+
+test "a row is compared with its parent even if they match no borehole" {
+  expect faults_in(loca("A|9") + samp("B|1|2") + lnmc("B|1|30")) == [
+    `line 10: no parent: no LOCA row has ID "B"`,
+    `line 15: SPEC "30" is outside its parent, on line 10`,
   ]
 }

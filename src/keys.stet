@@ -53,8 +53,14 @@ pub fn find_parents(children: [Row], parents: [Row], headings: [Text]) -> List<B
   children.map(child => key_of(child, headings) is some(key) and spans.has(key))
 }
 
+// Returns, for each row, the span of the others that match it under all of these headings.
+pub fn find_matches(rows: [Row], others: [Row], headings: [Text]) -> List<Span?> {
+  spans = index_keys(others.map(other => key_of(other, headings)))
+  rows.map(row => spans.get(try key_of(row, headings)))
+}
+
 // The first and last positions at which a key is found.
-data Span { first: Size, last: Size }
+pub data Span { first: Size, last: Size }
 
 fn index_keys(keys: [Key?]) -> Map<Key, Span> {
   claim is_index_of(result, keys)
