@@ -5,6 +5,7 @@ import ./extents { Extent, extent_of }
 import ./faults { Fault }
 import ./groups { Group, Groups, Row, rows_of }
 import ./keys { Span }
+import ./layers { End, Layer }
 
 // How a group's rows match those of a group above it. `matches` has an item for each row of the
 // lower group, and `extents` has one for each row of the upper.
@@ -18,7 +19,7 @@ pub fn check_all(groups: Groups, dictionary: Dictionary) -> List<Fault> {
   var faults = List<Fault>()
   for name, entry in dictionary.entries {
     if entry.depths is some(setting) and groups.get(name) is some(group) {
-      faults.append(check_group(groups, dictionary, group, setting, entry.parent))
+      faults.append(check_group(groups, dictionary, name, group, setting))
     }
   }
 
@@ -28,11 +29,11 @@ pub fn check_all(groups: Groups, dictionary: Dictionary) -> List<Fault> {
 fn check_group(
   groups: Groups,
   dictionary: Dictionary,
+  name: Str,
   group: Group,
   setting: DepthSetting,
-  parent: Str?,
 ) -> List<Fault> {
-  require if parent is some(name) { dictionary.entries.has(name) }
+  require dictionary.entries.has(name)
 
   var faults = reading_faults(group, setting)
   if setting.kind == :depth { return faults }
@@ -40,10 +41,12 @@ fn check_group(
   found = group.rows.map(row => extent_of(row, setting))
   boreholes = link(group.rows, borehole_group, groups, dictionary)
   faults.append(limit_faults(found, setting, boreholes, :end))
-  if parent is some(name) and name != borehole_group {
-    faults.append(limit_faults(found, setting, link(group.rows, name, groups, dictionary), :parent))
+  if dictionary.entry(name).parent is some(parent) and parent != borehole_group {
+    parents = link(group.rows, parent, groups, dictionary)
+    faults.append(limit_faults(found, setting, parents, :parent))
   }
 
+  if setting.kind == :layers { faults.append(layer_faults(found, boreholes, name)) }
   faults
 }
 
@@ -109,4 +112,33 @@ fn Limit.breach(self, depth: Depth, upper: Extent) -> Text? {
       "\"{depth.written}\" is outside its parent, on line {upper.line}"
     }
   }
+}
+
+fn layer_faults(found: [Extent?], boreholes: Links, name: Str) -> List<Fault> {
+  all_indexes = List.filled_by(found.size, index => index)
+  var faults = List<Fault>()
+  for borehole, indexes in all_indexes.group_by(index => boreholes.matches[index]) {
+    span = borehole else continue
+    rows = indexes.map(index => layer_of(found[index]))
+    faults.append(borehole_faults(rows, end_of(boreholes.only_extent(span)), name))
+  }
+
+  faults
+}
+
+// A row that's set aside is none. It might have filled any gap.
+fn borehole_faults(rows: [Layer?], end: End?, name: Str) -> List<Fault> {
+  ordered = layers.in_order(rows.filter_map(row => row))
+  overlaps = layers.overlap_faults(ordered)
+  if rows.has(none) { overlaps } else { overlaps + layers.gap_faults(ordered, end, name) }
+}
+
+fn layer_of(extent: Extent?) -> Layer? {
+  Extent { line, top, base } = try extent
+  Layer { line, top: try top, base: try base }
+}
+
+fn end_of(borehole: Extent?) -> End? {
+  Extent { line, top, .. } = try borehole
+  End { line, depth: try top }
 }

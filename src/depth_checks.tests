@@ -133,3 +133,76 @@ test "a row is compared with its parent even if they match no borehole" {
     `line 15: SPEC "30" is outside its parent, on line 10`,
   ]
 }
+
+test "layers that fill their borehole pass, in any order and however they're written" {
+  expect faults_in(geol("A|4.20|12 A|0|.3 A|12.0|12.0 A|0.30|4.2") + loca("A|12.00 B|20.00")) == []
+}
+
+test "an overlap comes before a gap, and gaps at the end are in the dictionary's order" {
+  backfill = group_of("BKFL", "TOP|BASE", "A|0.00|14.00")
+  expect faults_in(loca("A|15.00") + backfill + geol("A|9.50|13.00 A|0.30|4.50 A|4.20|9.00")) == [
+    "line 5: gap: no GEOL row from 13.00 m to 15.00 m",
+    "line 5: gap: no BKFL row from 14.00 m to 15.00 m",
+    "line 15: gap: no GEOL row from 9.00 m to 9.50 m",
+    "line 16: overlaps the layer on line 17",
+    "line 16: gap: no GEOL row from 0 m to 0.30 m",
+    "line 17: overlaps the layer on line 16",
+  ]
+}
+
+test "a layer that overlaps several names the first in order, and leaves no gap between them" {
+  expect faults_in(loca("A|10.00") + geol("A|5.00|6.00 A|2.00|3.00 A|0.00|10.00")) == [
+    "line 10: overlaps the layer on line 12",
+    "line 11: overlaps the layer on line 12",
+    "line 12: overlaps the layer on line 11",
+  ]
+}
+
+test "a gap is found however thin it is" {
+  expect faults_in(loca("A|2.00") + geol("A|0|1 A|1.000000000000000000001|2"))
+    == ["line 11: gap: no GEOL row from 1 m to 1.000000000000000000001 m"]
+}
+
+test "a layer with no thickness overlaps only one that it's inside" {
+  expect faults_in(loca("A|4") + geol("A|0|2 A|2|4 A|2|2 A|2.0|2.0 A|0|0")) == []
+  expect faults_in(loca("A|4") + geol("A|0|4 A|0|0 A|2|2"))
+    == ["line 10: overlaps the layer on line 12", "line 12: overlaps the layer on line 10"]
+}
+
+test "a gap starts at the first in order of the deepest bases, as that's written" {
+  expect faults_in(loca("A|5") + geol("A|2|2.00 A|1|2.0 A|0|0.00")) == [
+    "line 5: gap: no GEOL row from 2.0 m to 5 m",
+    "line 11: gap: no GEOL row from 0.00 m to 1 m",
+  ]
+}
+
+test "a row that's set aside hides its own borehole's gaps, but not its other faults" {
+  start = loca("A|10 B|2") + geol(each("A|3|1", "A|-1|", "A|20"))
+  expect faults_in(start + "DATA|A|5|14\nDATA|A|4|6\nDATA|B|1|2")
+      .filter(fault => not fault.starts_with("line 11"))
+    == [
+      `line 12: BASE "14" is below the borehole's end, 10 m`,
+      "line 12: overlaps the layer on line 13",
+      "line 13: overlaps the layer on line 12",
+      "line 14: gap: no GEOL row from 0 m to 1 m",
+    ]
+}
+
+test "layers that match no borehole aren't compared" {
+  expect faults_in(loca("A|9") + geol("B|1|3 B|2|4"))
+    == [`line 10: no parent: no LOCA row has ID "B"`, `line 11: no parent: no LOCA row has ID "B"`]
+}
+
+test "a borehole with no known end still has gaps above its deepest base" {
+  boreholes = loca(each("A|5 A|80", "A|", "A|-50"))
+  expect faults_in(geol("A|0.50|40") + boreholes)
+    == ["line 5: gap: no GEOL row from 0 m to 0.50 m"] + faults_in(geol("A|0|1") + boreholes)
+}
+
+test "layers overlap across the parts of a repeated group" {
+  expect faults_in(geol("A|1|3") + loca("A|3") + geol("A|0|2")) == [
+    "line 5: overlaps the layer on line 15",
+    "line 11: group GEOL is repeated from line 1",
+    "line 15: overlaps the layer on line 5",
+  ]
+}
