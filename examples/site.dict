@@ -2,6 +2,7 @@
 
 group LOCA
   key LOCA_ID
+  depth LOCA_FDEP
   title Location
   show LOCA_FDEP Depth
   show LOCA_GL Ground level
@@ -10,6 +11,7 @@ group LOCA
 group GEOL
   parent LOCA
   key LOCA_ID GEOL_TOP GEOL_BASE
+  layers GEOL_TOP GEOL_BASE
   title Soil layers
   show GEOL_TOP Top
   show GEOL_BASE Base
@@ -18,6 +20,7 @@ group GEOL
 group SAMP
   parent LOCA
   key LOCA_ID SAMP_TOP SAMP_REF SAMP_TYPE SAMP_ID
+  extent SAMP_TOP SAMP_BASE
   title Samples
   show SAMP_TOP Top
   show SAMP_REF Reference
@@ -27,6 +30,7 @@ group SAMP
 group LNMC
   parent SAMP
   key LOCA_ID SAMP_TOP SAMP_REF SAMP_TYPE SAMP_ID SPEC_REF SPEC_DPTH
+  extent SPEC_DPTH
 
 group PROJ
   key PROJ_ID

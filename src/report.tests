@@ -271,3 +271,96 @@ test "whichever GROUP lines are wrong, their rows are counted, and no others" (s
       .filter(line => not expected.has(line))
   expect expected.is_empty() or not report.contains(": none\n")
 }
+
+test "the example dictionary checks the depths of boreholes, layers, samples and specimens" {
+  expect marked_lines(report_on(clean_file.replace(`"0.00","6.50"`, `"0.10","6.00"`))) == [12, 21]
+  expect marked_lines(report_on(clean_file.replace(`"0.00","0.30"`, `"0.00","0.40"`))) == [18, 19]
+  expect marked_lines(report_on(clean_file.replace(`"1.00","2"`, `"13.00","2"`))) == [28]
+  expect reported_lines(report_on(clean_file.replace(`"1.10"`, `"0.90"`))) == Set.of([34])
+}
+
+test "faults in depths are counted, and mark rows, as any others do" {
+  rules = dictionaries.parse("""
+    group LOCA
+      key LOCA_ID
+      depth LOCA_FDEP
+      title Location
+      show LOCA_FDEP Depth
+    group GEOL
+      parent LOCA
+      key LOCA_ID GEOL_TOP GEOL_BASE
+      layers GEOL_TOP GEOL_BASE
+      title Soil layers
+      show GEOL_TOP Top
+      show GEOL_BASE Base
+    group SAMP
+      parent LOCA
+      key LOCA_ID SAMP_TOP SAMP_REF
+      extent SAMP_TOP SAMP_BASE
+      title Samples
+      show SAMP_TOP Top
+      show SAMP_BASE Base
+    """)
+  file = ags("""
+    GROUP|LOCA
+    HEADING|LOCA_ID|LOCA_FDEP
+    UNIT||m
+    TYPE|ID|2DP
+    DATA|BH1|10.00
+    DATA|BH2|5.00
+    DATA|BH2|8.00
+    DATA|BH3|
+
+    GROUP|GEOL
+    HEADING|LOCA_ID|GEOL_TOP|GEOL_BASE
+    UNIT||m|m
+    TYPE|ID|2DP|2DP
+    DATA|BH2|0.00|6.00
+    DATA|BH3|0.50|40.00
+
+    GROUP|SAMP
+    HEADING|LOCA_ID|SAMP_TOP|SAMP_REF
+    UNIT||ft|
+    TYPE|ID|2DP|X
+    DATA|BH1|30.00|1
+    """)
+  expect write(validating.validate(file, rules), rules) == """
+    Faults
+      line 6: duplicate of line 7: both have LOCA_ID "BH2"
+      line 7: duplicate of line 6: both have LOCA_ID "BH2"
+      line 15: gap: no GEOL row from 0 m to 0.50 m
+      line 17: the group has no column SAMP_TOP in m
+
+    Borehole BH1
+      Location
+        Line  Depth
+           5  10.00 m
+      Soil layers: none
+      Samples
+        Line  Top       Base
+    !     21  30.00 ft  ?     FAULTY HEADER, line 17
+
+    Borehole BH2
+      Location
+        Line  Depth
+    !      6  5.00 m  FAULTY
+    !      7  8.00 m  FAULTY
+      Soil layers
+        Line  Top     Base
+          14  0.00 m  6.00 m
+      Samples: none
+
+    Borehole BH3
+      Location
+        Line  Depth
+           8  -
+      Soil layers
+        Line  Top     Base
+    !     15  0.50 m  40.00 m  FAULTY
+      Samples: none
+
+    Not checked: the standard dictionary, pick lists, record links and file attachments.
+    4 faults found.
+
+    """
+}
