@@ -9,7 +9,10 @@ import ./layers { End, Layer }
 
 // How a group's rows match those of a group above it. `matches` has an item for each row of the
 // lower group, and `extents` has one for each row of the upper.
-data Links { matches: List<Span?>, extents: List<Extent?> }
+type Links { matches: List<Span?>, extents: List<Extent?> }
+  claim every found in @matches {
+    if found is some(span) { span.first < @extents.size }
+  }
 
 // What a row's depths have to stay within.
 type Limit = end | parent
@@ -69,6 +72,8 @@ fn link(rows: [Row], upper_name: Str, groups: Groups, dictionary: Dictionary) ->
 
 // Returns none unless exactly one row matches, and that has a depth setting and isn't set aside.
 fn Links.only_extent(self, span: Span) -> Extent? {
+  require span.first < @extents.size
+
   if span.first == span.last { @extents[span.first] } else { none }
 }
 
@@ -78,6 +83,8 @@ fn limit_faults(
   links: Links,
   limit: Limit,
 ) -> List<Fault> {
+  require found.size == links.matches.size
+
   var faults = List<Fault>()
   for index in 0..found.size {
     extent = found[index] else continue
@@ -115,6 +122,8 @@ fn Limit.breach(self, depth: Depth, upper: Extent) -> Text? {
 }
 
 fn layer_faults(found: [Extent?], boreholes: Links, name: Str) -> List<Fault> {
+  require found.size == boreholes.matches.size
+
   all_indexes = List.filled_by(found.size, index => index)
   var faults = List<Fault>()
   for borehole, indexes in all_indexes.group_by(index => boreholes.matches[index]) {

@@ -55,8 +55,21 @@ pub fn find_parents(children: [Row], parents: [Row], headings: [Text]) -> List<B
 
 // Returns, for each row, the span of the others that match it under all of these headings.
 pub fn find_matches(rows: [Row], others: [Row], headings: [Text]) -> List<Span?> {
+  claim result.size == rows.size
+  claim every i, row in rows { is_span_for(result[i], row, others, headings) }
+
   spans = index_keys(others.map(other => key_of(other, headings)))
   rows.map(row => spans.get(try key_of(row, headings)))
+}
+
+pub spec fn is_span_for(found: Span?, row: Row, others: [Row], headings: [Text]) -> Bool {
+  span = found else return every other in others { not rows_match(row, other, headings) }
+  span.first <= span.last < others.size
+    and rows_match(row, others[span.first], headings)
+    and rows_match(row, others[span.last], headings)
+    and every j, other in others {
+      if rows_match(row, other, headings) { span.first <= j <= span.last }
+    }
 }
 
 // The first and last positions at which a key is found.
