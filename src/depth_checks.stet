@@ -129,17 +129,10 @@ fn layer_faults(found: [Extent?], boreholes: Links, name: Str) -> List<Fault> {
   for borehole, indexes in all_indexes.group_by(index => boreholes.matches[index]) {
     span = borehole else continue
     rows = indexes.map(index => layer_of(found[index]))
-    faults.append(borehole_faults(rows, end_of(boreholes.only_extent(span)), name))
+    faults.append(layers.check(rows, end_of(boreholes.only_extent(span)), name))
   }
 
   faults
-}
-
-// A row that's set aside is none. It might have filled any gap.
-fn borehole_faults(rows: [Layer?], end: End?, name: Str) -> List<Fault> {
-  ordered = layers.in_order(rows.filter_map(row => row))
-  overlaps = layers.overlap_faults(ordered)
-  if rows.has(none) { overlaps } else { overlaps + layers.gap_faults(ordered, end, name) }
 }
 
 fn layer_of(extent: Extent?) -> Layer? {

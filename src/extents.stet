@@ -6,6 +6,7 @@ import ./groups { Header, Row }
 
 // The depths of the row on `line`. One that's empty is none.
 pub data Extent { line: Int, top: Depth?, base: Depth? }
+  where if top is some(upper) and base is some(lower) { upper.level <= lower.level }
 
 // Returns none if the row is set aside.
 pub fn extent_of(row: Row, setting: DepthSetting) -> Extent? {
