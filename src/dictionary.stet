@@ -24,6 +24,7 @@ pub table DepthKind | expected: Str {
 
 // `top` and `base` are headings. A borehole's end is read like a top that has no base.
 pub data DepthSetting { line: Int, kind: DepthKind, top: Text, base: Text? }
+  where kind != :layers or base is not none
 
 pub data Entry {
   line: Int,  // where its `group` setting is
@@ -45,6 +46,8 @@ pub type Dictionary { pub readonly entries: Map<Text, Entry> }
     entry.shown.is_empty() or leads_to_boreholes(@entries, name, @entries.size)
   }
 
+  claim every name, entry in @entries { are_depths_allowed(@entries, name, entry) }
+
 // With no key, every row would match every other. In a cycle, rows could vouch for each other, or
 // for themselves.
 spec fn is_usable(entries: Map<Text, Entry>, name: Str, entry: Entry) -> Bool {
@@ -54,6 +57,12 @@ spec fn is_usable(entries: Map<Text, Entry>, name: Str, entry: Entry) -> Bool {
         and parent != name
         and not descends_from(entries, name, name, entries.size)
     }
+}
+
+spec fn are_depths_allowed(entries: Map<Text, Entry>, name: Str, entry: Entry) -> Bool {
+  setting = entry.depths else return true
+  (setting.kind == :depth) == (name == borehole_group)
+    and leads_to_boreholes(entries, name, entries.size)
 }
 
 // The ancestor is at most this many links above the group.
@@ -245,6 +254,7 @@ fn check_summary(entries: Map<Text, Entry>, name: Str, entry: Entry) {
 
 fn check_depths(entries: Map<Text, Entry>, name: Str, entry: Entry) {
   require entries.has(borehole_group)
+  claim if succeeds { are_depths_allowed(entries, name, entry) }
 
   DepthSetting { line, kind, .. } = entry.depths else return
   if name == borehole_group {
