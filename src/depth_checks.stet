@@ -1,11 +1,13 @@
 // Checks that the depths make sense, in each group that has a depth setting.
-import ./depths { Depth }
-import ./dictionary { DepthSetting, Dictionary, borehole_group }
-import ./extents { Extent, extent_of }
-import ./faults { Fault }
-import ./groups { Group, Groups, Row, rows_of }
-import ./keys { Span }
-import ./layers { End, Layer }
+part proofs/depth_checks
+
+import ./depths { Depth, Level }
+import ./dictionary { DepthSetting, Dictionary, Entry, borehole_group }
+import ./extents { Extent, depth_in, extent_of, is_extent_of, is_set_aside }
+import ./faults { Fault, has_fault_at }
+import ./groups { Group, Groups, Row, is_complete, rows_of }
+import ./keys { Span, is_span_for, rows_match }
+import ./layers { End, Layer, covers, is_drilled, overlap }
 
 // How a group's rows match those of a group above it. `matches` has an item for each row of the
 // lower group, and `extents` has one for each row of the upper.
@@ -19,8 +21,22 @@ type Limit = end | parent
 
 // The faults on any one line are in the order that they're printed.
 pub fn check_all(groups: Groups, dictionary: Dictionary) -> List<Fault> {
+  claim every name, entry in dictionary.entries {
+    if entry.depths is some(setting) and groups.get(name) is some(group) {
+      is_checked(group, setting, groups, dictionary, result)
+    }
+  }
+
   var faults = List<Fault>()
   for name, entry in dictionary.entries {
+    invariant every done, checked in dictionary.entries {
+      if not _rest.has(done)
+          and checked.depths is some(setting)
+          and groups.get(done) is some(group) {
+        is_checked(group, setting, groups, dictionary, faults)
+      }
+    }
+
     if entry.depths is some(setting) and groups.get(name) is some(group) {
       faults.append(check_group(groups, dictionary, name, group, setting))
     }
@@ -37,6 +53,7 @@ fn check_group(
   setting: DepthSetting,
 ) -> List<Fault> {
   require dictionary.entries.has(name)
+  claim is_checked(group, setting, groups, dictionary, result)
 
   var faults = reading_faults(group, setting)
   if setting.kind == :depth { return faults }
@@ -50,10 +67,20 @@ fn check_group(
   }
 
   if setting.kind == :layers { faults.append(layer_faults(found, boreholes, name)) }
+  spec holes = rows_of(groups, borehole_group)
+  spec entry = dictionary.entries[borehole_group]
+  proof overlapping_rows_are_faulty(group.rows, setting, holes, entry, found, boreholes, faults)
+  proof passing_rows_fit(group.rows, setting, holes, entry, found, boreholes, faults)
   faults
 }
 
 fn reading_faults(group: Group, setting: DepthSetting) -> List<Fault> {
+  claim if result.is_empty() {
+    every row in group.rows {
+      if is_complete(row, group) { not is_set_aside(row, setting) }
+    }
+  }
+
   group.headers.flat_map(header => extents.header_faults(header, setting))
     + group.rows.flat_map(row => extents.row_faults(row, setting))
 }
@@ -61,6 +88,7 @@ fn reading_faults(group: Group, setting: DepthSetting) -> List<Fault> {
 fn link(rows: [Row], upper_name: Str, groups: Groups, dictionary: Dictionary) -> Links {
   from groups
   require dictionary.entries.has(upper_name)
+  claim are_links_of(result, rows, rows_of(groups, upper_name), dictionary.entries[upper_name])
 
   upper_rows = rows_of(groups, upper_name)
   entry = dictionary.entry(upper_name)
@@ -84,9 +112,20 @@ fn limit_faults(
   limit: Limit,
 ) -> List<Fault> {
   require found.size == links.matches.size
+  proved require if setting.base is none {
+    every extent in found { extent?.base is none }
+  }
+
+  claim if limit == :end and result.is_empty() {
+    every index in 0..found.size { is_above_end(found, links, index) }
+  }
 
   var faults = List<Fault>()
   for index in 0..found.size {
+    invariant if limit == :end and faults.is_empty() {
+      every done in 0..index { is_above_end(found, links, done) }
+    }
+
     extent = found[index] else continue
     span = links.matches[index] else continue
     upper = links.only_extent(span) else continue
@@ -123,16 +162,53 @@ fn Limit.breach(self, depth: Depth, upper: Extent) -> Text? {
 
 fn layer_faults(found: [Extent?], boreholes: Links, name: Str) -> List<Fault> {
   require found.size == boreholes.matches.size
+  claim are_all_layers_checked(found, boreholes, result)
 
-  all_indexes = List.filled_by(found.size, index => index)
   var faults = List<Fault>()
-  for borehole, indexes in all_indexes.group_by(index => boreholes.matches[index]) {
-    span = borehole else continue
-    rows = indexes.map(index => layer_of(found[index]))
-    faults.append(layers.check(rows, end_of(boreholes.only_extent(span)), name))
+  members = by_borehole(boreholes.matches)
+  for span, indexes in members {
+    invariant every done, _ in members {
+      if not _rest.has(done) { are_layers_checked(found, boreholes, done, faults) }
+    }
+
+    faults.append(borehole_faults(found, boreholes, span, indexes, name))
   }
 
   faults
+}
+
+fn by_borehole(matches: [Span?]) -> Map<Span, List<Size>> {
+  claim every span, indexes in result { are_indexes_of(indexes, span, matches) }
+  claim every found in matches {
+    if found is some(span) { result.has(span) }
+  }
+
+  var members = Map<Span, List<Size>>()
+  for index, found in matches {
+    invariant every span, indexes in members { are_indexes_of(indexes, span, matches[..index]) }
+    invariant every done in matches[..index] {
+      if done is some(span) { members.has(span) }
+    }
+
+    if found is some(span) { members.get_or_insert(span, []).push(index) }
+  }
+
+  members
+}
+
+fn borehole_faults(
+  found: [Extent?],
+  boreholes: Links,
+  span: Span,
+  indexes: [Size],
+  name: Str,
+) -> List<Fault> {
+  proved require found.size == boreholes.matches.size,
+    are_indexes_of(indexes, span, boreholes.matches)
+  claim are_layers_checked(found, boreholes, span, result)
+
+  rows = indexes.map(index => layer_of(found[index]))
+  layers.check(rows, end_of(boreholes.only_extent(span)), name)
 }
 
 fn layer_of(extent: Extent?) -> Layer? {
@@ -143,4 +219,122 @@ fn layer_of(extent: Extent?) -> Layer? {
 fn end_of(borehole: Extent?) -> End? {
   Extent { line, top, .. } = try borehole
   End { line, depth: try top }
+}
+
+// The terms that the claims use. `holes` has LOCA's rows, and `entry` is LOCA's too.
+
+pub spec fn is_checked(
+  group: Group,
+  setting: DepthSetting,
+  groups: Groups,
+  dictionary: Dictionary,
+  faults: [Fault],
+) -> Bool {
+  holes = rows_of(groups, borehole_group)
+  entry = dictionary.entries.get(borehole_group) else return false
+  (if setting.kind == :layers {
+    are_overlaps_faulty(group.rows, setting, holes, entry.key, faults)
+  })
+    and if faults.is_empty() {
+      (every row in group.rows {
+        if is_complete(row, group) { not is_set_aside(row, setting) }
+      })
+        and if setting.kind != :depth and are_all_usable(group.rows, setting, holes, entry) {
+          fit_boreholes(group.rows, setting, holes, entry)
+        }
+    }
+}
+
+pub spec fn are_overlaps_faulty(
+  rows: [Row],
+  setting: DepthSetting,
+  holes: [Row],
+  key: [Text],
+  faults: [Fault],
+) -> Bool {
+  every index, row in rows {
+    if overlaps_another(rows, index, setting, holes, key) { has_fault_at(faults, row.line) }
+  }
+}
+
+spec fn overlaps_another(
+  rows: [Row],
+  index: Int,
+  setting: DepthSetting,
+  holes: [Row],
+  key: [Text],
+) -> Bool {
+  opaque
+
+  row = rows.get(index) else return false
+  (any hole in holes { rows_match(row, hole, key) }) and any at, other in rows {
+    at != index
+      and rows_match(row, other, key)
+      and not is_set_aside(row, setting)
+      and not is_set_aside(other, setting)
+      and starts_above_base(row, other, setting)
+      and starts_above_base(other, row, setting)
+  }
+}
+
+spec fn starts_above_base(row: Row, other: Row, setting: DepthSetting) -> Bool {
+  depth_in(row, setting.top) is some(top)
+    and depth_in(other, setting.base) is some(base)
+    and top.level < base.level
+}
+
+pub spec fn are_all_usable(rows: [Row], setting: DepthSetting, holes: [Row], entry: Entry) -> Bool {
+  opaque
+
+  (every row in rows { not is_set_aside(row, setting) })
+    and (if entry.depths is some(ends) {
+      every hole in holes { not is_set_aside(hole, ends) }
+    })
+    and every i, hole in holes {
+      every j, other in holes { i == j or not rows_match(hole, other, entry.key) }
+    }
+}
+
+pub spec fn fit_boreholes(rows: [Row], setting: DepthSetting, holes: [Row], entry: Entry) -> Bool {
+  opaque
+
+  every hole in holes {
+    every row in rows {
+      if rows_match(row, hole, entry.key)
+          and entry.depths is some(ends)
+          and depth_in(hole, ends.top) is some(end) {
+        not is_below(depth_in(row, setting.top), end)
+          and not is_below(depth_in(row, setting.base), end)
+          and if setting.kind == :layers { is_covered_once(hole, end, rows, setting, entry.key) }
+      }
+    }
+  }
+}
+
+spec fn is_below(found: Depth?, end: Depth) -> Bool {
+  found is some(depth) and depth.level > end.level
+}
+
+spec fn is_covered_once(
+  hole: Row,
+  end: Depth,
+  rows: [Row],
+  setting: DepthSetting,
+  key: [Text],
+) -> Bool {
+  every level: Level {
+    if is_drilled(level, end) {
+      any i, row in rows {
+        is_layer_at(row, hole, level, setting, key)
+          and every j, other in rows { j == i or not is_layer_at(other, hole, level, setting, key) }
+      }
+    }
+  }
+}
+
+spec fn is_layer_at(row: Row, hole: Row, level: Level, setting: DepthSetting, key: [Text]) -> Bool {
+  rows_match(row, hole, key)
+    and depth_in(row, setting.top) is some(top)
+    and depth_in(row, setting.base) is some(base)
+    and top.level <= level < base.level
 }

@@ -1,6 +1,6 @@
 // Runs every check on a file.
 import ./data_types { fits }
-import ./depth_checks
+import ./depth_checks { are_all_usable, are_overlaps_faulty, fit_boreholes, is_checked }
 import ./dictionary { Dictionary, borehole_group, leads_to_boreholes }
 import ./faults { Fault, has_fault_at, in_line_order }
 import ./groups { Group, Groups, Row, is_complete, are_rows_complete_or_faulty, is_faulty, rows_of }
@@ -23,6 +23,12 @@ pub fn validate(file: [u8], dictionary: Dictionary) -> Checked {
 
   // A file that passes has no row to summarize from a borehole that it doesn't have.
   claim if result.faults.is_empty() { are_shown_rows_in_boreholes(result.groups, dictionary) }
+
+  // Nor has it a depth below a borehole's end, or one above that isn't in exactly one layer.
+  claim if result.faults.is_empty() { do_depths_fit(result.groups, dictionary) }
+
+  // Both of two overlapping layers are faulty.
+  claim are_all_overlaps_faulty(result.groups, dictionary, result.faults)
 
   spec syntax = check_syntax(file)
   claim identical(result.groups, syntax.groups)
@@ -53,6 +59,7 @@ pub fn validate(file: [u8], dictionary: Dictionary) -> Checked {
   checked.faults = in_line_order(checked.faults)
   proof unreported_rows_are_sound(checked.groups, dictionary, syntax.faults, checked.faults)
   proof shown_rows_are_in_boreholes(checked.groups, dictionary, checked.faults)
+  proof depths_make_sense(checked.groups, dictionary, depth_faults, checked.faults)
   checked
 }
 
@@ -112,6 +119,35 @@ spec fn are_shown_rows_in_boreholes(groups: Groups, dictionary: Dictionary) -> B
 spec fn has_borehole(row: Row, groups: Groups, dictionary: Dictionary) -> Bool {
   dictionary.entries.get(borehole_group) is some(entry)
     and any borehole in rows_of(groups, borehole_group) { rows_match(row, borehole, entry.key) }
+}
+
+spec fn do_depths_fit(groups: Groups, dictionary: Dictionary) -> Bool {
+  boreholes = dictionary.entries.get(borehole_group) else return false
+  every name, entry in dictionary.entries {
+    if name != borehole_group
+        and entry.depths is some(setting)
+        and groups.get(name) is some(group) {
+      fit_boreholes(group.rows, setting, rows_of(groups, borehole_group), boreholes)
+        and are_all_usable(group.rows, setting, rows_of(groups, borehole_group), boreholes)
+    }
+  }
+}
+
+spec fn are_all_overlaps_faulty(groups: Groups, dictionary: Dictionary, faults: [Fault]) -> Bool {
+  boreholes = dictionary.entries.get(borehole_group) else return false
+  every name, entry in dictionary.entries {
+    if entry.depths is some(setting)
+        and setting.kind == :layers
+        and groups.get(name) is some(group) {
+      are_overlaps_faulty(
+        group.rows,
+        setting,
+        rows_of(groups, borehole_group),
+        boreholes.key,
+        faults,
+      )
+    }
+  }
 }
 
 proof fn unreported_rows_are_sound(
@@ -213,4 +249,32 @@ proof fn parents_lead_to_borehole(
   } by {
     parents_lead_to_borehole(groups, dictionary, parent, at, links - 1)
   }
+}
+
+proof fn depths_make_sense(
+  groups: Groups,
+  dictionary: Dictionary,
+  depth_faults: [Fault],
+  faults: [Fault],
+) {
+  require every name, entry in dictionary.entries {
+    if entry.depths is some(setting) and groups.get(name) is some(group) {
+      is_checked(group, setting, groups, dictionary, depth_faults)
+    }
+  }
+
+  require every name, group in groups {
+    every index, row in group.rows {
+      is_faulty(row, faults)
+        or is_sound(groups, dictionary, name, index) and is_complete(row, group)
+    }
+  }
+
+  require depth_faults.size <= faults.size
+  require every line: Int {
+    if has_fault_at(depth_faults, line) { has_fault_at(faults, line) }
+  }
+
+  claim are_all_overlaps_faulty(groups, dictionary, faults)
+  claim if faults.is_empty() { do_depths_fit(groups, dictionary) }
 }
