@@ -122,10 +122,6 @@ fn limit_faults(
 
   var faults = List<Fault>()
   for index in 0..found.size {
-    invariant if limit == :end and faults.is_empty() {
-      every done in 0..index { is_above_end(found, links, done) }
-    }
-
     extent = found[index] else continue
     span = links.matches[index] else continue
     upper = links.only_extent(span) else continue

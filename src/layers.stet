@@ -48,16 +48,11 @@ fn overlap_faults(layers: [Layer]) -> List<Fault> {
     any i, layer in layers { fault.line == layer.line and has_overlap(layers, i) }
   }
 
-  // The layers before `first_open` end at or above this one's top, so no later one overlaps them.
   var faults = List<Fault>(), first_open = 0
   for index, layer in layers {
-    invariant 0 <= first_open <= index
+    // The layers before `first_open` end too high to overlap any that's still to come.
     invariant every i in 0..first_open {
       every j in index..layers.size { layers[i].base.level <= layers[j].top.level }
-    }
-
-    invariant every i in 0..index {
-      if has_overlap(layers, i) { has_fault_at(faults, layers[i].line) }
     }
 
     invariant every fault in faults {
@@ -65,7 +60,6 @@ fn overlap_faults(layers: [Layer]) -> List<Fault> {
     }
 
     while first_open < index and layers[first_open].base.level <= layer.top.level {
-      invariant 0 <= first_open <= index
       invariant every i in 0..first_open { layers[i].base.level <= layer.top.level }
 
       first_open += 1
@@ -73,7 +67,6 @@ fn overlap_faults(layers: [Layer]) -> List<Fault> {
 
     // If any later layer starts above this one's base, the very next does.
     first = if first_open < index { first_open } else { index + 1 }
-    proof first_overlap_is_at(layers, index, first_open, first)
     other = layers.get(first) else continue
     if other.top.level < layer.base.level {
       faults.push(Fault { line: layer.line, message: "overlaps the layer on line {other.line}" })
@@ -90,7 +83,6 @@ fn gap_faults(layers: [Layer], end: End?, group: Str) -> List<Fault> {
 
   var faults = List<Fault>(), deepest = depths.surface()
   for index, layer in layers {
-    invariant if index == 0 { deepest.level == depths.surface().level }
     invariant if faults.is_empty() { are_covering(layers, deepest) }
 
     if deepest.level < layer.top.level { faults.push(gap(layer.line, group, deepest, layer.top)) }
@@ -146,18 +138,4 @@ spec fn are_in_order(layers: [Layer]) -> Bool {
           or layers[i].base.level <= layers[j].base.level)
     }
   }
-}
-
-proof fn first_overlap_is_at(layers: [Layer], index: Int, first_open: Int, first: Int) {
-  require are_in_order(layers), 0 <= first_open <= index < layers.size
-  require every i in 0..first_open { layers[i].base.level <= layers[index].top.level }
-  require if first_open < index {
-    first == first_open and layers[index].top.level < layers[first].base.level
-  } else {
-    first == index + 1
-  }
-
-  spec is_found = first < layers.size and layers[first].top.level < layers[index].base.level
-  claim if is_found { overlap(layers[index], layers[first]) }
-  claim has_overlap(layers, index) == is_found
 }

@@ -161,7 +161,6 @@ proof fn passing_rows_fit(
       }
     }
   } by {
-    spans_agree(rows, holes, entry, boreholes)
     if depth_in(hole, ends.top) is some(end) and boreholes.matches[index] is some(span) {
       layers_cover_once(hole, end, rows, setting, entry.key, found, boreholes, span, faults)
     }

@@ -33,7 +33,6 @@ proof fn leading_zeros_add_nothing(count: Int, digits: [u8]) {
     leading_zeros_add_nothing(count, digits[..digits.size - 1])
   } else if count > 0 {
     leading_zeros_add_nothing(count - 1, digits)
-    prove zeros(count)[..count - 1] == zeros(count - 1)
   }
 }
 
@@ -41,8 +40,6 @@ proof fn trimming_keeps_value(level: Level, whole: [u8], fraction: [u8], places:
   require is_level_of(level, whole, fraction), fraction.size <= places
   claim scaled_parts(whole, fraction, places) == scaled_parts(level.1, level.2, places)
   claim is_trimmed(level) and level.2.size <= places
-
-  prove padded(fraction, places) == padded(level.2, places)
 
   leading_zeros_add_nothing(whole.size - level.0, level.1 + padded(level.2, places))
 }
@@ -83,6 +80,8 @@ proof fn trimmed_levels_compare(a: Level, b: Level, places: Int) {
   leading_zeros_add_nothing(b.0 - a.0, digits_a)
   leading_zeros_add_nothing(a.0 - b.0, digits_b)
   digits_compare_like_text(wide_a, wide_b)
+
+  // The first digit decides if the wholes differ in size. Otherwise they do, or else the fractions.
   if a.0 != b.0 {
     less_past(wide_a, wide_b, 0)
   } else if a.1 != b.1 {
