@@ -1,8 +1,8 @@
 # agscheck
 
 Checks an AGS 4.1 ground investigation file before it goes to a client. It reports faults in syntax,
-keys, parent links and declared precision by line, and then lists each borehole's depth, soil layers
-and samples.
+keys, parent links, declared precision and depths by line, and then lists each borehole's depth, soil
+layers and samples.
 
     stet build
     tmp/main --dictionary examples/site.dict examples/faulty.ags
@@ -55,17 +55,23 @@ Rows in no known group
 ! 1 row on line 19
 ```
 
+One case can't be told apart. If a GROUP line is lost just below a group that has no rows, the two
+read as one group with a doubled header. The rows are then faulty rows of the upper group. If the
+dictionary names that group they aren't left out, so a borehole can still read a plain `none`.
+
 ## The dictionary
 It needs an entry for LOCA, which holds the boreholes, and for every other group in the file.
 [examples/site.dict](examples/site.dict) is one to start from. `#` begins a comment.
 
     group LOCA
       key LOCA_ID
+      depth LOCA_FDEP
       show LOCA_FDEP Depth
 
     group GEOL
       parent LOCA
       key LOCA_ID GEOL_TOP GEOL_BASE
+      layers GEOL_TOP GEOL_BASE
       title Soil layers
       show GEOL_TOP Top
       show GEOL_DESC Description
@@ -76,6 +82,12 @@ It needs an entry for LOCA, which holds the boreholes, and for every other group
 | `parent` | The group in which each row needs a match, under all the headings of that group's key. Under LOCA, `parent PROJ` is the same as no parent, whether or not the dictionary or the file has PROJ, since boreholes don't name their project. |
 | `show` | A column for the summary, and optionally its label. Rows are sorted by the number in the first. The group has to be LOCA, or descend from it. |
 | `title` | The group's title in the summary. |
+| `depth` | Under LOCA only, the column that says where the borehole ends. |
+| `extent` | The columns of a row's top and, optionally, its base, as in `extent SAMP_TOP SAMP_BASE` or `extent SPEC_DPTH`. |
+| `layers` | The columns of the top and the base, for rows that must also fill their borehole. |
+
+A group may have one of the last three. `extent` and `layers` suit any group but LOCA that could be
+shown.
 
 ## What it checks
 - **Syntax:** ASCII, CR LF, quotes and commas, the order of GROUP, HEADING, UNIT, TYPE and DATA
@@ -84,13 +96,31 @@ It needs an entry for LOCA, which holds the boreholes, and for every other group
 - **Data types:** nDP, nSF, nSCI, U, DT, T, DMS and YN. MC only has to be a number. X, XN, ID, PA,
   PT, PU and RL take any text, and any value may be empty. `0.0120` is 3SF and 4DP, `5` isn't 2SF,
   and `1200` passes as 2SF, 3SF or 4SF. `.5`, `5.` and `+5` are numbers only under U and MC.
+- **Depths,** in the groups that have a depth setting. They compare by exact value, so `4.2` meets
+  `4.20`. On one line these faults follow the others, in this order:
+  1. A named column is missing, or isn't in `m`. An extent's base column may be missing.
+  2. A depth isn't digits with at most one point. It may be empty, except under `layers`.
+  3. A base is above its top.
+  4. A depth is below its borehole's end. That's known only if exactly one LOCA row matches, and
+     gives a depth.
+  5. A depth is outside the top and base of its parent row, if exactly one matches.
+  6. A layer overlaps another of its borehole and group. The fault names the first, by top, base and
+     then line.
+  7. A borehole's layers leave a gap. The fault is on the layer below the gap, or on the LOCA row if
+     they stop short of the end. A borehole with no layers has no gap.
+
+  A row is *set aside* if it has the wrong width, or if it or its header breaks one of the first
+  three rules. Later rules don't judge it or compare anything with it, and no gaps are reported in
+  its borehole and group, so run the check again once it's mended. The last two rules skip rows that
+  match no borehole.
 
 **Left out:** the standard AGS dictionary and file attachments. So it doesn't check which groups and
 fields are required, the order of headings or their prefixes, pick lists (ABBR, UNIT and TYPE),
 record links or the FILE folder, and a file that passes here may still fail a client's full check.
 
-The whole file is held in memory. One of 4 million rows (115 MB) took 6 seconds and 1.4 GB. The
-report is held too, and one very long value can widen every row of its table.
+The whole file is held in memory. One of 4 million rows (115 MB) took 6 seconds and 1.4 GB. One of
+4 million layers (136 MB) took 10 seconds and 2.3 GB with its depths checked. The report is held
+too, and one very long value can widen every row of its table.
 
 ## What's proved
 These hold for any file and any dictionary that's accepted. The proofs start from the file's lines
@@ -103,7 +133,7 @@ as they're split into fields, and from the dictionary as it's read.
 - **A file that passes has no stray rows.** If it has no faults, each row of a summarized group
   matches one of its boreholes.
 - **No group descends from itself,** so rows can't vouch for each other as parents.
-- **No false alarms.** Syntax aside, a line has a fault exactly when its row has a
+- **No false alarms.** Syntax and depths aside, a line has a fault exactly when its row has a
   value that doesn't fit, is a duplicate by its group's own key or has no such parent row, or when
   it starts a group that lacks a key's heading or isn't in the dictionary.
 - **Precision.** A column has the type that its code on the TYPE line declares. nDP, nSF and nSCI
@@ -111,6 +141,15 @@ as they're split into fields, and from the dictionary as it's read.
   digits on both sides of any point. U and MC accept exactly an optional sign, then one or more
   digits with at most one point before, among or after them, then an optional exponent. Zero counts
   as having any number of significant figures, and an empty value fits every type.
+- **A file that passes has depths that fit.** If it has no faults, no row under `extent` or `layers`
+  is set aside, or has a depth below its borehole's known end. If a borehole has any rows in a
+  `layers` group, each depth from 0 down to that end is in exactly one of them. A layer includes its
+  top, but not its base.
+- **Both of two overlapping layers have a fault,** wherever they are in the file, if they're in one
+  borehole and group, and neither is set aside.
+- **Depths are exact.** A depth is exactly one or more digits with at most one point, and any two
+  compare as their values do, however long they are.
+- **The depth checks only add faults.** Every fault that another check finds is kept as it is.
 - **No row of a group is lost.** Each DATA line becomes one row, with that line's values. The
   summary lists each row of a summarized group once, under the borehole that it matches, or else
   among the rows that match none.
@@ -131,6 +170,9 @@ Where the proofs stop, these are only tested:
   PROJ, is only tested too.
 - That each mistake in syntax is reported, and that sound syntax never is. The proofs only show that
   a row which can't be checked has a fault.
+- The depth faults of a file that doesn't pass, but for overlapping layers having one. So are the
+  check against a parent's depths, which layer an overlap names, that sound depths never get a fault,
+  and that the other checks ignore the depth settings.
 - Which dates, times and angles are valid. The proofs only show that DT, T and DMS get those checks.
 - The text that's printed for each fault, including its line number, and the order of faults and
   of rows.
@@ -139,6 +181,6 @@ Where the proofs stop, these are only tested:
 - The text of the summary's headings and values, and its alignment, which a library does.
 
 No rule is left to a check at run time. The tests compare whole reports with two plain models. One
-of them draws the dictionary, the columns, their types and damage to the lines at random. Other
-tests compare each unmarked row of a damaged file with that file's bytes, and run random files, and
-large ones of several shapes.
+of them draws the dictionary, the columns, their types and damage to the lines at random. A third
+model gives the exact text and order of the depth faults. Other tests compare each unmarked row of a
+damaged file with that file's bytes, and run random files, and large ones of several shapes.
