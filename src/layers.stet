@@ -25,8 +25,15 @@ pub fn check(rows: [Layer?], end: End?, group: Str) -> List<Fault> {
     }
   }
 
-  layers = in_order(rows.filter_map(row => row))
+  kept = rows.filter_map(row => row)
+  layers = in_order(kept)
   overlaps = overlap_faults(layers)
+
+  // Sorting doesn't change which layers overlap.
+  prove every i, layer in kept {
+    if has_overlap(kept, i) { has_fault_at(overlaps, layer.line) }
+  }
+
   if rows.has(none) { overlaps } else { overlaps + gap_faults(layers, end, group) }
 }
 
