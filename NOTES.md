@@ -1,9 +1,9 @@
 # Notes
 
 ## Open questions about the spec
-- **Does a row that's set aside count toward "exactly one" matching LOCA row or parent row?** Here it
-  does, since its key still matches. So if one of two duplicates is set aside, the other gives no end
-  and sets no limit. Both are faults already.
+- **Should `--borehole` list a fault in the header above one of the borehole's rows?** Here it
+  doesn't, since a header isn't a row. The fault is counted, and the row still reads `FAULTY HEADER`
+  with the line. But if the group isn't shown, only the count tells of it.
 
 ## Rules that must always hold
 1. Two rows are called duplicates when all their key fields match, and only then.
@@ -12,6 +12,7 @@
 3. A number passes only if, as written, it has its column's decimal places or significant figures.
 4. A row in the summary is marked if it, or its group's header, has a fault.
 5. No row of a summarized group is dropped from the summary, or shown under another borehole.
+   With `--borehole`, only the rows that aren't that borehole's are dropped.
 6. A damaged line never stops the check or crashes it, and its fault names the right line.
 7. Every row of a file is in a group that the dictionary names, or is counted under "Rows in no
    known group", and never both.
@@ -20,6 +21,9 @@
    end exactly once, and no checked depth lies below that end.
 10. Both of two overlapping layers are faulty, wherever they are in the file.
 11. Depth settings never remove or change another fault.
+12. No fault on one of a borehole's rows is missing from its `--borehole` report.
+13. A file with a fault anywhere never passes, whichever borehole is asked for.
+14. Without `--borehole`, the report is of the whole file, and that option has no part in it.
 
 ## Other rules
 - A plain number is an optional minus sign and digits, with digits on both sides of any point. So
@@ -57,8 +61,14 @@
   each group on the way has LOCA's key fields. A refused depth setting is named by its own line.
 - Each header of a repeated group needs its own depth columns in m, and only the rows under one that
   lacks them are set aside. If a UNIT line is missing or has the wrong width, no column is in m.
+- A row that's set aside still counts toward "exactly one" matching LOCA row or parent row. So if
+  one of two duplicates is set aside, the other gives no end and sets no limit.
 - A borehole whose LOCA row is duplicated or set aside has no known end, but its layers are still
   checked for overlaps, and for gaps above the deepest base.
 - A row that's cut short before its borehole's key is in no borehole, so it hides no gap.
 - A layer with no thickness overlaps one that it's strictly inside, and splits a gap in two.
 - A row is compared with its own parent only, even if that has no depths and the next one up does.
+- `--borehole` keeps "Rows in no known group" whole, by rules 7 and 8, since any of those rows may
+  be the borehole's.
+- Under `--borehole`, a row with the ID is the borehole's even if its group doesn't descend from LOCA.
+  One that's cut short before the ID, or is of no known kind, is no borehole's.
