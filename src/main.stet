@@ -5,6 +5,7 @@ must be proved
 import cli
 import io
 import system
+import ./boreholes
 import ./dictionary { Mistake }
 import ./report
 import ./validation
@@ -13,9 +14,12 @@ import ./validation
 data Options {
   file: cli.File,
   dictionary: cli.File,  // names each group's parent, key and columns to summarize
+  borehole: Text?,       // checks the whole file, but reports on this borehole alone
 }
 
-Options is cli.Cli { file as "FILE", dictionary as "-d --dictionary" }
+Options is cli.Cli {
+  file as "FILE", dictionary as "-d --dictionary", borehole as "-b --borehole ID"
+}
 
 const exit_clean: u8 = 0
 const exit_faults: u8 = 1
@@ -28,7 +32,7 @@ fn report_error(exit_code: u8, message: Str) -> u8 {
 
 fn main() -> u8 {
   // The report is of the file that was checked, and the exit code is 0 only if that has no faults.
-  claim before report.write(checked, rules) {
+  claim before report.write(checked, rules, _) {
     any validation.validate(_, used) returned found {
       identical(found, checked) and identical(used, rules)
     }
@@ -38,14 +42,19 @@ fn main() -> u8 {
     any io.read(_, _) returned bytes { bytes == file }
   }
 
-  claim if result != 3 {
-    after validation.validate(_, _) returned _ {
-      any report.write(_, _) returned text { io.printed() == text.bytes }
+  // A file that's checked gets its report and its verdict, unless the borehole is refused.
+  claim if boreholes.refusal returned some(_) {
+    result == 2 and io.printed() == "".bytes
+  } else {
+    every validation.validate(_, _) returned checked {
+      result == 3 or result == if checked.faults.is_empty() { 0 } else { 1 }
     }
   }
 
-  claim every validation.validate(_, _) returned checked {
-    result == 3 or result == if checked.faults.is_empty() { 0 } else { 1 }
+  claim if result != 3 and not (boreholes.refusal returned some(_)) {
+    after validation.validate(_, _) returned _ {
+      any report.write(_, _, _) returned text { io.printed() == text.bytes }
+    }
   }
 
   // Apart from --help, a file that wasn't checked never passes.
@@ -61,7 +70,11 @@ fn main() -> u8 {
 
   file = io.read(options.file.path()) catch e { return report_error(exit_not_checked, "{e}") }
   checked = validation.validate(file, rules)
-  io.with_stdout(add => add(report.write(checked, rules))) catch e {
+  if options.borehole is some(id) and boreholes.refusal(checked.groups, rules, id) is some(reason) {
+    return report_error(exit_not_checked, reason)
+  }
+
+  io.with_stdout(add => add(report.write(checked, rules, options.borehole))) catch e {
     return report_error(exit_output_lost, "the report is incomplete: {e}")
   }
 

@@ -55,3 +55,18 @@ test "a fault in the whole file makes the exit code 1, and marks no row" with sc
       == CommandResult { exit_code: 1, stdout: "Faults\n  {fault}\n\n{summary}" }
   })
 }
+
+test "a fault in the whole file fails each borehole, though it isn't listed" with scenarios {
+  with_file(clean_file.replace("\r\n", "\n"), () => {
+    ran = run_command("-d dict -b BH1 site.ags")
+    expect ran.exit_code == 1 and ran.stdout.starts_with("Borehole BH1\n")
+    expect ran.stdout.ends_with("\n1 fault found, 0 listed.\n")
+  })
+}
+
+test "an ID that's refused can't send control characters to the terminal" with scenarios {
+  with_file(clean_file, () => {
+    ran = run_command("-d dict -b '\u{1B}[2J' site.ags")
+    expect ran.exit_code == 2 and ran.stderr.contains("[2J") and not ran.stderr.has(0x1B)
+  })
+}

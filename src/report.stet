@@ -1,31 +1,50 @@
 // The whole report: the faults, the summary, and last the verdict, which stays on the screen.
 import printf
+import ./boreholes
 import ./dictionary { Dictionary }
 import ./faults { Fault }
 import ./summary
 import ./validation { Checked }
 
-pub fn write(checked: Checked, dictionary: Dictionary) -> Text {
+// With an ID, the report is cut down to that borehole.
+pub fn write(checked: Checked, dictionary: Dictionary, id: Str? = none) -> Text {
   claim terminates
 
-  // The faults that are printed are the ones that mark the summary.
+  // Every fault is printed, or else each of the borehole's. The whole file's mark the summary.
+  spec printed = if id is some(wanted) {
+    boreholes.faults_of(checked, dictionary, wanted)
+  } else {
+    checked.faults
+  }
+
   claim result.starts_with(
-    write_faults(checked.faults).bytes + summary.write(checked, dictionary).bytes
+    write_faults(printed).bytes + summary.write(checked, dictionary, id).bytes
   )
 
   // The verdict counts them all.
+  spec found = checked.faults.size.with_noun("fault").bytes
   claim if checked.faults.is_empty() {
     result.ends_with("No faults found.\n")
+  } else if id is none {
+    result.ends_with(found + " found.\n".bytes)
   } else {
-    result.ends_with(checked.faults.size.with_noun("fault").bytes + " found.\n".bytes)
+    result.ends_with(
+      found + " found, ".bytes + printed.size.with_commas().bytes + " listed.\n".bytes
+    )
   }
 
-  var text = write_faults(checked.faults)
-  text.add(summary.write(checked, dictionary))
+  own = id.map(wanted => boreholes.faults_of(checked, dictionary, wanted))
+  var text = write_faults(own else checked.faults)
+  text.add(summary.write(checked, dictionary, id))
   text.add("Not checked: the standard dictionary, pick lists, record links and file attachments.\n")
-  count = checked.faults.size
-  text.add(if count == 0 { "No faults found.\n" } else { "{count.with_noun("fault")} found.\n" })
+  text.add(write_verdict(checked.faults.size, own?.size))
   text
+}
+
+fn write_verdict(found: Int, listed: Int?) -> Text {
+  if found == 0 { return "No faults found.\n" }
+  count = listed else return "{found.with_noun("fault")} found.\n"
+  "{found.with_noun("fault")} found, {count.with_commas()} listed.\n"
 }
 
 fn write_faults(faults: [Fault]) -> Text {

@@ -11,17 +11,25 @@ const faulty_mark = "!"
 const unplaced_heading = "Rows that match no borehole\n"
 const left_out_title = "Rows in no known group"
 
-pub fn write(checked: Checked, dictionary: Dictionary) -> Text {
+// With an ID, only that borehole is printed. The rows that are left out may be its own, so they're
+// still counted.
+pub fn write(checked: Checked, dictionary: Dictionary, id: Str? = none) -> Text {
   spec runs = layout.left_out(checked.groups, dictionary)
   claim result
     == layout.arrange(checked, dictionary)
+        .filter(part => if id is some(wanted) { part.borehole is some([key]) and key == wanted })
         .flat_map(part => write_part(part, runs.size > 0).into_bytes())
       + write_left_out(runs).bytes
 
   left_out = layout.left_out(checked.groups, dictionary)
   has_left_out = not left_out.is_empty()
   var text = ""
-  for part in layout.arrange(checked, dictionary) { text.add(write_part(part, has_left_out)) }
+  for part in layout.arrange(checked, dictionary) {
+    if id is none or part.borehole is some([key]) and key == id {
+      text.add(write_part(part, has_left_out))
+    }
+  }
+
   text.add(write_left_out(left_out))
   text
 }

@@ -1,0 +1,390 @@
+// Runs the real main with --borehole, and compares all that it prints.
+import server/scenarios { CommandResult, run_command }
+import ./helpers { ags }
+import ./main
+
+const site_dictionary = """
+  group LOCA
+    key LOCA_ID
+    depth LOCA_FDEP
+    title Location
+    show LOCA_FDEP Depth
+  group GEOL
+    parent LOCA
+    key LOCA_ID GEOL_TOP GEOL_BASE
+    layers GEOL_TOP GEOL_BASE
+    title Soil layers
+    show GEOL_TOP Top
+    show GEOL_BASE Base
+  group SAMP
+    parent LOCA
+    key LOCA_ID SAMP_TOP SAMP_REF
+    extent SAMP_TOP SAMP_BASE
+    title Samples
+    show SAMP_TOP Top
+    show SAMP_BASE Base
+  group LNMC
+    parent SAMP
+    key LOCA_ID SAMP_TOP SAMP_REF SPEC_DPTH
+    extent SPEC_DPTH
+  group PROJ
+    key PROJ_ID
+  """
+
+const three_boreholes = """
+  GROUP|LOCA
+  HEADING|LOCA_ID|LOCA_FDEP
+  UNIT||m
+  TYPE|ID|2DP
+  DATA|BH1|12.00
+  DATA|BH10|6.00
+  DATA|BH2|5.00
+
+  GROUP|GEOL
+  HEADING|LOCA_ID|GEOL_TOP|GEOL_BASE
+  UNIT||m|m
+  TYPE|ID|2DP|2DP
+  DATA|BH1|0.00|4.2
+  DATA|BH10|0.00|2.00
+  DATA|BH1|4.20|11.00
+  DATA|BH10|2.50|6.00
+  DATA|BH2|0.00|5.00
+  DATA|bh1|11.00|12.00
+
+  GROUP|SAMP
+  HEADING|LOCA_ID|SAMP_TOP|SAMP_REF|SAMP_BASE
+  UNIT||m||m
+  TYPE|ID|2DP|X|2DP
+  DATA|BH1|1.00|1|1.45
+  DATA|BH10|7.00|1|
+  DATA|BH2|2.00|1|
+
+  GROUP|LNMC
+  HEADING|LOCA_ID|SAMP_TOP|SAMP_REF|SPEC_DPTH|LNMC_MC
+  UNIT||m||m|%
+  TYPE|ID|2DP|X|2DP|2SF
+  DATA|BH1|1.00|1|1.10|21.4
+  DATA|BH1|1.00|2|1.00|19
+  DATA|BH2|2.00|1|2.00|33
+  """
+
+const not_checked =
+  "Not checked: the standard dictionary, pick lists, record links and file attachments."
+
+fn expect_run(shorthand: Str, options: Str, expected: CommandResult, rules: Str = site_dictionary) {
+  file = ags(shorthand)
+  scenarios.run(main.main, autostart: false, files: [("site.ags", file), ("dict", rules)], () => {
+    expect run_command("-d dict {options} site.ags") == expected
+  })
+}
+
+test "a clean file passes, and only the borehole is summarized" with scenarios {
+  file = """
+    GROUP|LOCA
+    HEADING|LOCA_ID|LOCA_FDEP
+    UNIT||m
+    TYPE|ID|2DP
+    DATA|BH1|12.00
+    DATA|TP 1|3.00
+
+    GROUP|GEOL
+    HEADING|LOCA_ID|GEOL_TOP|GEOL_BASE
+    UNIT||m|m
+    TYPE|ID|2DP|2DP
+    DATA|BH1|0.00|12.00
+    DATA|TP 1|0.30|3.00
+    DATA|TP 1|0.00|0.30
+
+    GROUP|SAMP
+    HEADING|LOCA_ID|SAMP_TOP|SAMP_REF|SAMP_BASE
+    UNIT||m||m
+    TYPE|ID|2DP|X|2DP
+    DATA|BH1|1.00|1|1.45
+    """
+  stdout = """
+    Borehole TP 1
+      Location
+        Line  Depth
+           6  3.00 m
+      Soil layers
+        Line  Top     Base
+          14  0.00 m  0.30 m
+          13  0.30 m  3.00 m
+      Samples: none
+
+    {not_checked}
+    No faults found.
+
+    """
+  expect_run(file, "--borehole 'TP 1'", CommandResult { stdout })
+}
+
+test "the borehole's faults are listed, even in a group that isn't shown" with scenarios {
+  stdout = """
+    Faults
+      line 5: gap: no GEOL row from 11.00 m to 12.00 m
+      line 13: GEOL_BASE "4.2" isn't a number with 2 decimal places
+      line 32: LNMC_MC "21.4" isn't a number with 2 significant figures
+      line 33: no parent: no SAMP row has LOCA_ID "BH1", SAMP_TOP "1.00", SAMP_REF "2"
+
+    Borehole BH1
+      Location
+        Line  Depth
+    !      5  12.00 m  FAULTY
+      Soil layers
+        Line  Top     Base
+    !     13  0.00 m  4.2 m    FAULTY
+          15  4.20 m  11.00 m
+      Samples
+        Line  Top     Base
+          24  1.00 m  1.45 m
+
+    {not_checked}
+    7 faults found, 4 listed.
+
+    """
+  expect_run(three_boreholes, "--borehole BH1", CommandResult { exit_code: 1, stdout })
+}
+
+test "a file fails even if every fault is in another borehole" with scenarios {
+  stdout = """
+    Borehole BH2
+      Location
+        Line  Depth
+           7  5.00 m
+      Soil layers
+        Line  Top     Base
+          17  0.00 m  5.00 m
+      Samples
+        Line  Top     Base
+          26  2.00 m  -
+
+    {not_checked}
+    7 faults found, 0 listed.
+
+    """
+  expect_run(three_boreholes, "-b BH2", CommandResult { exit_code: 1, stdout })
+}
+
+test "a duplicated borehole has both its rows, in any order of groups" with scenarios {
+  file = """
+    GROUP|SAMP
+    HEADING|LOCA_ID|SAMP_TOP|SAMP_REF|SAMP_BASE
+    UNIT||m||m
+    TYPE|ID|2DP|X|2DP
+    DATA|BH1|1.00|1|0.50
+
+    GROUP|GEOL
+    HEADING|LOCA_ID|GEOL_TOP|GEOL_BASE
+    UNIT||m|m
+    TYPE|ID|2DP|2DP
+    DATA|BH1|0.00|5.00
+    DATA|BH2|0.00|5.00
+    DATA|BH1|4.00|8.00
+
+    GROUP|LOCA
+    HEADING|LOCA_ID|LOCA_FDEP
+    UNIT||m
+    TYPE|ID|2DP
+    DATA|BH1|8.00
+    DATA|BH2|5.00
+    DATA|BH1|9.00
+
+    GROUP|PROJ
+    HEADING|PROJ_ID
+    UNIT|
+    TYPE|ID
+    DATA|P1
+    DATA|P1
+    """
+  stdout = """
+    Faults
+      line 5: SAMP_BASE "0.50" is above SAMP_TOP "1.00"
+      line 11: overlaps the layer on line 13
+      line 13: overlaps the layer on line 11
+      line 19: duplicate of line 21: both have LOCA_ID "BH1"
+      line 21: duplicate of line 19: both have LOCA_ID "BH1"
+
+    Borehole BH1
+      Location
+        Line  Depth
+    !     19  8.00 m  FAULTY
+    !     21  9.00 m  FAULTY
+      Soil layers
+        Line  Top     Base
+    !     11  0.00 m  5.00 m  FAULTY
+    !     13  4.00 m  8.00 m  FAULTY
+      Samples
+        Line  Top     Base
+    !      5  1.00 m  0.50 m  FAULTY
+
+    {not_checked}
+    7 faults found, 5 listed.
+
+    """
+  expect_run(file, "-b BH1", CommandResult { exit_code: 1, stdout })
+}
+
+test "the last line has both counts even if every fault is listed" with scenarios {
+  file = """
+    GROUP|LOCA
+    HEADING|LOCA_ID|LOCA_FDEP
+    UNIT||m
+    TYPE|ID|2DP
+    DATA|BH1|4.00
+    DATA|BH2|5.00
+
+    GROUP|GEOL
+    HEADING|LOCA_ID|GEOL_TOP|GEOL_BASE
+    UNIT||m|m
+    TYPE|ID|2DP|2DP
+    DATA|BH1|0.00|4.00
+    DATA|BH2|0.00|5.00
+
+    GROUP|SAMP
+    HEADING|LOCA_ID|SAMP_TOP|SAMP_REF|SAMP_BASE
+    UNIT||m||m
+    TYPE|ID|2DP|X|2DP
+    DATA|BH2|1.00|1|
+
+    GROUP|LNMC
+    HEADING|LOCA_ID|SAMP_TOP|SAMP_REF|SPEC_DPTH|LNMC_MC
+    UNIT||m||m|%
+    TYPE|ID|2DP|X|2DP|2SF
+    DATA|BH2|1.00|1|1.00|7
+    """
+  stdout = """
+    Faults
+      line 25: LNMC_MC "7" isn't a number with 2 significant figures
+
+    Borehole BH2
+      Location
+        Line  Depth
+           6  5.00 m
+      Soil layers
+        Line  Top     Base
+          13  0.00 m  5.00 m
+      Samples
+        Line  Top     Base
+          19  1.00 m  -
+
+    {not_checked}
+    1 fault found, 1 listed.
+
+    """
+  expect_run(file, "-b BH2", CommandResult { exit_code: 1, stdout })
+}
+
+test "without the option, the report is of the whole file" with scenarios {
+  stdout = """
+    Faults
+      line 5: gap: no GEOL row from 11.00 m to 12.00 m
+      line 13: GEOL_BASE "4.2" isn't a number with 2 decimal places
+      line 16: gap: no GEOL row from 2.00 m to 2.50 m
+      line 18: no parent: no LOCA row has LOCA_ID "bh1"
+      line 25: SAMP_TOP "7.00" is below the borehole's end, 6.00 m
+      line 32: LNMC_MC "21.4" isn't a number with 2 significant figures
+      line 33: no parent: no SAMP row has LOCA_ID "BH1", SAMP_TOP "1.00", SAMP_REF "2"
+
+    Borehole BH1
+      Location
+        Line  Depth
+    !      5  12.00 m  FAULTY
+      Soil layers
+        Line  Top     Base
+    !     13  0.00 m  4.2 m    FAULTY
+          15  4.20 m  11.00 m
+      Samples
+        Line  Top     Base
+          24  1.00 m  1.45 m
+
+    Borehole BH10
+      Location
+        Line  Depth
+           6  6.00 m
+      Soil layers
+        Line  Top     Base
+          14  0.00 m  2.00 m
+    !     16  2.50 m  6.00 m  FAULTY
+      Samples
+        Line  Top     Base
+    !     25  7.00 m  -     FAULTY
+
+    Borehole BH2
+      Location
+        Line  Depth
+           7  5.00 m
+      Soil layers
+        Line  Top     Base
+          17  0.00 m  5.00 m
+      Samples
+        Line  Top     Base
+          26  2.00 m  -
+
+    Rows that match no borehole
+      Soil layers
+        Line  Top      Base
+    !     18  11.00 m  12.00 m  FAULTY
+
+    {not_checked}
+    7 faults found.
+
+    """
+  expect_run(three_boreholes, "", CommandResult { exit_code: 1, stdout })
+}
+
+test "an ID that no LOCA row has gets no report" with scenarios {
+  stderr = "agscheck: no LOCA row has LOCA_ID \"bh1\"\n"
+  expect_run(three_boreholes, "--borehole bh1", CommandResult { exit_code: 2, stderr })
+}
+
+test "the option is refused if LOCA's key has two headings" with scenarios {
+  rules = "group LOCA\nkey LOCA_ID LOCA_SITE\nshow LOCA_FDEP Depth"
+  file = """
+    GROUP|LOCA
+    HEADING|LOCA_ID|LOCA_SITE|LOCA_FDEP
+    UNIT|||m
+    TYPE|ID|X|2DP
+    DATA|BH1|North|4.00
+    """
+  stderr = "agscheck: --borehole needs LOCA's key to be one heading, not LOCA_ID LOCA_SITE\n"
+  expect_run(file, "-b BH1", CommandResult { exit_code: 2, stderr }, rules)
+}
+
+test "a faulty header still marks the rows, and rows that are left out are counted" with scenarios {
+  file = """
+    GROUP|LOCA
+    HEADING|LOCA_ID|LOCA_FDEP
+    UNIT||m
+    TYPE|ID|2DP
+    DATA|BH1|12.00
+    GROUP|GOEL
+    HEADING|LOCA_ID|GEOL_TOP|GEOL_BASE
+    UNIT||m|m
+    TYPE|ID|2DP|2DP
+    DATA|BH1|0.00|12.0
+    GROUP|SAMP
+    HEADING|LOCA_ID|SAMP_TOP|SAMP_REF
+    UNIT||ft|
+    TYPE|ID|2DP|X
+    DATA|BH1|30.00|1
+    """
+  stdout = """
+    Borehole BH1
+      Location
+        Line  Depth
+           5  12.00 m
+      Soil layers: none found (see "Rows in no known group")
+      Samples
+        Line  Top       Base
+    !     15  30.00 ft  ?     FAULTY HEADER, line 11
+
+    Rows in no known group
+    ! 1 row on line 10
+
+    {not_checked}
+    3 faults found, 0 listed.
+
+    """
+  expect_run(file, "-b BH1", CommandResult { exit_code: 1, stdout })
+}
