@@ -1,6 +1,7 @@
 // A slow, plain model of the whole report. It works from a drawn site's records, and not from its
 // text, and shares no code with the program.
 import random
+import ./boreholes
 import ./dictionary
 import ./report
 import ./sites { Block, Field, Found, Problem, Reading, Record, Rule, Site }
@@ -127,13 +128,14 @@ fn expected_left_out(site: Site) -> List<Text> {
   })
 }
 
-fn expected_summary(site: Site, faults: [Found]) -> List<Text> {
+fn expected_summary(site: Site, faults: [Found], id: Str?) -> List<Text> {
   rules = site.rules.filter(rule => rule.name == "LOCA")
     + site.rules.filter(rule => rule.name != "LOCA" and not rule.shown.is_empty())
   left_out = expected_left_out(site)
   nothing = if left_out.is_empty() { "none" } else { `none found (see "Rows in no known group")` }
   var lines = List<Text>()
   for borehole in Set.of(records_of(site, "LOCA").filter_map(record => borehole_of(site, record))) {
+    if id is some(wanted) and borehole != wanted { continue }
     lines.push("Borehole {borehole}")
     for rule in rules {
       rows = expected_table(site, rule, borehole, faults)
@@ -142,9 +144,27 @@ fn expected_summary(site: Site, faults: [Found]) -> List<Text> {
   }
 
   unplaced = rules.flat_map(rule => expected_table(site, rule, none, faults))
-  if not unplaced.is_empty() { lines.append(["Rows that match no borehole"] + unplaced) }
+  if id is none and not unplaced.is_empty() {
+    lines.append(["Rows that match no borehole"] + unplaced)
+  }
+
   if not left_out.is_empty() { lines.append(["Rows in no known group"] + left_out) }
   lines
+}
+
+// The lines of the records in these groups that have the ID, if LOCA's key is one heading.
+fn lines_with_id(site: Site, names: [Text], id: Str) -> List<Int> {
+  some([heading]) = rule_for(site, "LOCA")?.key else return []
+  names
+    .flat_map(name => records_of(site, name))
+    .filter(record => record.values.get(heading) == id)
+    .map(record => record.line)
+}
+
+fn expected_listed(site: Site, faults: [Found], id: Str?) -> List<Found> {
+  wanted = id else return faults
+  lines = lines_with_id(site, site.rules.map(rule => rule.name), wanted)
+  faults.filter(fault => lines.has(fault.line))
 }
 
 fn read_fault(text: Str) -> Found? {
@@ -156,24 +176,34 @@ fn read_fault(text: Str) -> Found? {
 
 fn with_single_spaces(line: Str) -> Text { line.words().list().join(" ") }
 
-fn expect_report_matches(site: Site) {
+fn expect_report_matches(site: Site, id: Str? = none) {
   rules = dictionary.parse(site.dictionary())
-  printed = report.write(validation.validate(site.file(), rules), rules)
+  checked = validation.validate(site.file(), rules)
+  if id is some(wanted) {
+    is_refused = boreholes.refusal(checked.groups, rules, wanted) is not none
+    expect is_refused == lines_with_id(site, ["LOCA"], wanted).is_empty()
+    if is_refused { return }
+  }
+
+  printed = report.write(checked, rules, id)
   faults = expected_faults(site)
+  listed = expected_listed(site, faults, id)
 
   found = printed.lines().filter_map(line => read_fault(line))
   expect found.map(fault => fault.line).is_sorted()
-  expect found.sorted_by(fault => (fault.line, Int(fault.problem))) == faults
+  expect found.sorted_by(fault => (fault.line, Int(fault.problem))) == listed
 
   rest =
     printed.lines().filter(line => line != "" and line != "Faults" and read_fault(line) is none)
   expect rest[..rest.size - 2].map(line => with_single_spaces(line))
-    == expected_summary(site, faults).map(line => with_single_spaces(line))
+    == expected_summary(site, faults, id).map(line => with_single_spaces(line))
   expect rest[rest.size - 1]
     == if faults.is_empty() {
       "No faults found."
-    } else {
+    } else if id is none {
       "{faults.size.with_noun("fault")} found."
+    } else {
+      "{faults.size.with_noun("fault")} found, {listed.size} listed."
     }
 }
 
@@ -190,5 +220,14 @@ test "a report matches the model when headers and rows are damaged too" (seed: u
   var rng = random.new(seed)
   for _ in 0..5 {
     expect_report_matches(sites.draw(edit rng, damage_rate: 0.25))
+  }
+}
+
+test "each borehole's report matches the model, and any other ID is refused" (seed: u64) {
+  set_time_limit(120s)
+  var rng = random.new(seed)
+  for damage_rate in [0.0, 0.25] {
+    site = sites.draw(edit rng, damage_rate)
+    for id in ["A", "AA", "a", ""] { expect_report_matches(site, id) }
   }
 }

@@ -47,3 +47,20 @@ grep -q '^  line 5: no parent' report
 test "$(grep -c '^!' report)" = 2
 test "$(grep -c '^Borehole ' report)" = "$boreholes"
 test "$(grep -c '\.50 m' report)" = "$((boreholes * 50 + 1))"
+
+# BH1's orphan is now there 1,000 times, and each copy is a duplicate too.
+awk 'NR == 5 { for (i = 1; i < 1000; i++) print } { print }' large.ags > repeated.ags
+
+# Takes an ID, the number of faults that are listed, and the number of samples.
+expect_borehole() {
+  code=0
+  "$PROGRAM" -d dictionary -b "$1" repeated.ags > report || code=$?
+  test "$code" = 1
+  test "$(tail -n 1 report)" = "2,002 faults found, $2 listed."
+  test "$(grep -c '^  line ' report)" = "$(echo "$2" | tr -d ,)"
+  test "$(grep '^Borehole ' report)" = "Borehole $1"
+  test "$(grep -c '\.50 m' report)" = "$3"
+}
+
+expect_borehole BH1 2,002 51
+expect_borehole BH10 0 50
