@@ -6,6 +6,9 @@ import ./validation { Checked }
 
 // Says why there can be no report on this borehole, or returns none if there can.
 pub fn refusal(groups: Groups, dictionary: Dictionary, id: Str) -> Text? {
+  claim (result is none)
+    == any row in rows_of(groups, borehole_group) { names_borehole(row, dictionary, id) }
+
   key = dictionary.entry(borehole_group).key
   [heading] =
     key else return "--borehole needs {borehole_group}'s key to be one heading, not {key.join(" ")}"
@@ -15,20 +18,43 @@ pub fn refusal(groups: Groups, dictionary: Dictionary, id: Str) -> Text? {
 
 // Returns the faults on the borehole's rows, in every group that the dictionary names.
 pub fn faults_of(checked: Checked, dictionary: Dictionary, id: Str) -> List<Fault> {
+  claim result == checked.faults.filter(fault => {
+    fault.line is some(line) and has_row_at(checked.groups, dictionary, id, line)
+  })
+
+  // An engineer who mends all that's listed leaves no fault on a row with their ID.
+  claim every name, group in checked.groups {
+    every row in group.rows {
+      if dictionary.entries.has(name) and names_borehole(row, dictionary, id) {
+        every fault in checked.faults { fault.line != row.line or result.has(fault) }
+      }
+    }
+  }
+
   lines = lines_of(checked.groups, dictionary, id)
   checked.faults.filter(fault => fault.line is some(line) and lines.has(line))
 }
 
 fn lines_of(groups: Groups, dictionary: Dictionary, id: Str) -> Set<Int> {
-  key = dictionary.entry(borehole_group).key
-  var lines = Set<Int>()
-  for name in dictionary.entries.keys() {
-    for row in rows_of(groups, name) {
-      if has_id(row, key, id) { lines.add(row.line) }
-    }
-  }
+  claim every line: Int { result.has(line) == has_row_at(groups, dictionary, id, line) }
 
-  lines
+  key = dictionary.entry(borehole_group).key
+  Set.of(dictionary.entries.keys().flat_map(name => {
+    rows_of(groups, name).filter_map(row => if has_id(row, key, id) { row.line } else { none })
+  }))
 }
 
 fn has_id(row: Row, key: [Text], id: Str) -> Bool { key is [heading] and row.value(heading) == id }
+
+// The terms that the claims use.
+
+spec fn names_borehole(row: Row, dictionary: Dictionary, id: Str) -> Bool {
+  key = dictionary.entries.get(borehole_group)?.key else return false
+  key.size == 1 and row.value(key[0]) == id
+}
+
+spec fn has_row_at(groups: Groups, dictionary: Dictionary, id: Str, line: Int) -> Bool {
+  any name in dictionary.entries.keys() {
+    any row in rows_of(groups, name) { row.line == line and names_borehole(row, dictionary, id) }
+  }
+}

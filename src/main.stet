@@ -42,6 +42,19 @@ fn main() -> u8 {
     any io.read(_, _) returned bytes { bytes == file }
   }
 
+  // The report is cut down just as the command line asks, and only to a borehole that's there.
+  claim before report.write(_, _, id) {
+    (any cli.read<Options>(_) returned given { given.borehole == id })
+      and (id is none or boreholes.refusal returned none)
+  }
+
+  claim before boreholes.refusal(groups, rules, id) {
+    (any cli.read<Options>(_) returned given { given.borehole == id })
+      and any validation.validate(_, used) returned found {
+        identical(found.groups, groups) and identical(used, rules)
+      }
+  }
+
   // A file that's checked gets its report and its verdict, unless the borehole is refused.
   claim if boreholes.refusal returned some(_) {
     result == 2 and io.printed() == "".bytes
@@ -74,6 +87,7 @@ fn main() -> u8 {
     return report_error(exit_not_checked, reason)
   }
 
+  prove io.printed() == "".bytes
   io.with_stdout(add => add(report.write(checked, rules, options.borehole))) catch e {
     return report_error(exit_output_lost, "the report is incomplete: {e}")
   }
