@@ -41,8 +41,8 @@ Not checked: the standard dictionary, pick lists, record links and file attachme
 
 A row that starts with `!` has a fault, on its own line or in its group's header. In a cell, `-` is
 an empty value, and `?` is one that the row or its group doesn't have. The exit code is 0 if there
-are no faults, 1 if there are, 2 if the arguments, the dictionary or the file couldn't be read, and 3
-if the report couldn't be written.
+are no faults, 1 if there are, 2 if the arguments, the dictionary or the file couldn't be read or
+`--borehole` is refused, and 3 if the report couldn't be written.
 
 A row is *left out* if it has no GROUP line, or the dictionary doesn't name its group. The program
 doesn't guess which group was meant. If any row is left out, each `none` in the summary becomes
@@ -58,6 +58,24 @@ Rows in no known group
 One case can't be told apart. If a GROUP line is lost just below a group that has no rows, the two
 read as one group with a doubled header. The rows are then faulty rows of the upper group. If the
 dictionary names that group they aren't left out, so a borehole can still read a plain `none`.
+
+## One borehole
+With `--borehole ID`, or `-b ID`, the whole file is still checked, but the report is cut down to that
+borehole.
+
+    tmp/main --dictionary examples/site.dict --borehole BH1 examples/faulty.ags
+
+- A row is the borehole's if the dictionary names its group, shown or not, and the row has ID under
+  LOCA's key heading, as written, with case and spaces.
+- "Faults" lists only the faults on those rows' own lines. One in a header or in the whole file is
+  counted but not listed, so run without the option to read it. A faulty header still marks its rows.
+- The summary has that borehole alone, and any "Rows in no known group", which may be its own.
+- The last line counts the whole file's faults and then those listed, as in
+  `4 faults found, 3 listed.` If the file has none, it's `No faults found.`
+- The exit code is the whole file's, so it's 1 even if every fault is in another borehole.
+
+If no LOCA row has the ID, or LOCA's key has more than one heading, there's no report, and the exit
+code is 2. Write an ID that starts with a dash as `--borehole=-A`.
 
 ## The dictionary
 It needs an entry for LOCA, which holds the boreholes, and for every other group in the file.
@@ -152,15 +170,21 @@ as they're split into fields, and from the dictionary as it's read.
 - **The depth checks only add faults.** Every fault that another check finds is kept as it is.
 - **No row of a group is lost.** Each DATA line becomes one row, with that line's values. The
   summary lists each row of a summarized group once, under the borehole that it matches, or else
-  among the rows that match none.
+  among the rows that match none. `--borehole` prints just that borehole's part of it.
 - **Each row that's left out is counted once** under "Rows in no known group", and no row of a group
   that the dictionary names is. A group with no rows under a borehole reads a plain `none` exactly
   when no row was left out.
-- **A listed row is marked `!`** exactly when one of the printed faults is on its line or in its
-  header.
-- **Every fault that's found is printed,** and counted in the last line. Once a file has been
+- **A listed row is marked `!`** exactly when one of the file's faults is on its line or in its
+  header, with or without `--borehole`.
+- **Without `--borehole`, every fault that's found is printed,** and counted in the last line.
+- **With `--borehole`, no fault on one of its rows is missing,** and no other is printed. They keep
+  their text and order, and the last line counts the file's faults and those listed. Once the file
+  has been checked, the option is refused exactly when LOCA's key has several headings or no LOCA row
+  has the ID.
+- **A file with a fault never passes,** whichever borehole is asked for. Once a file has been
   checked, the exit code is 0 if it has no faults and 1 if it has any, unless it's 3, for lost
-  output. A file that wasn't checked never gets 0, except with `--help`.
+  output, or 2, with no report, for a refused `--borehole`. A file that wasn't checked never gets 0,
+  except with `--help`.
 - **No input crashes the program,** short of running out of memory, or makes the checks or the
   report loop forever.
 
@@ -178,9 +202,11 @@ Where the proofs stop, these are only tested:
   of rows.
 - That the rows left out get one line for each group, in the file's order, with the right line
   numbers.
+- The message for a refused `--borehole`.
 - The text of the summary's headings and values, and its alignment, which a library does.
 
 No rule is left to a check at run time. The tests compare whole reports with two plain models. One
-of them draws the dictionary, the columns, their types and damage to the lines at random. A third
-model gives the exact text and order of the depth faults. Other tests compare each unmarked row of a
-damaged file with that file's bytes, and run random files, and large ones of several shapes.
+of them draws the dictionary, the columns, their types and damage to the lines at random, and checks
+each borehole's report too. A third model gives the exact text and order of the depth faults. Other
+tests compare each unmarked row of a damaged file with that file's bytes, and run random files, and
+large ones of several shapes.
