@@ -151,18 +151,19 @@ as they're split into fields, and from the dictionary as it's read.
 - **A file that passes has no stray rows.** If it has no faults, each row of a summarized group
   matches one of its boreholes.
 - **No group descends from itself,** so rows can't vouch for each other as parents.
-- **No false alarms.** Syntax and depths aside, a line has a fault exactly when its row has a
-  value that doesn't fit, is a duplicate by its group's own key or has no such parent row, or when
-  it starts a group that lacks a key's heading or isn't in the dictionary.
+- **No false alarms about values, keys or parents.** Syntax and depths aside, a row has a fault
+  exactly when a value doesn't fit its type, the row is a duplicate, or no parent row matches it. A
+  group has one exactly when it isn't in the dictionary, or lacks a heading of its own key or its
+  parent's.
 - **Precision.** A column has the type that its code on the TYPE line declares. nDP, nSF and nSCI
   accept exactly the numbers that are written with that precision, with no leading `+`, and with
   digits on both sides of any point. U and MC accept exactly an optional sign, then one or more
   digits with at most one point before, among or after them, then an optional exponent. Zero counts
   as having any number of significant figures, and an empty value fits every type.
 - **A file that passes has depths that fit.** If it has no faults, no row under `extent` or `layers`
-  is set aside, or has a depth below its borehole's known end. If a borehole has any rows in a
-  `layers` group, each depth from 0 down to that end is in exactly one of them. A layer includes its
-  top, but not its base.
+  is set aside, or has a depth below its borehole's known end. If a borehole has a known end and any
+  rows in a `layers` group, each depth from the surface down to that end is in exactly one of them.
+  A layer includes its top, but not its base.
 - **Both of two overlapping layers have a fault,** wherever they are in the file, if they're in one
   borehole and group, and neither is set aside.
 - **Depths are exact.** A depth is exactly one or more digits with at most one point, and any two
@@ -173,36 +174,41 @@ as they're split into fields, and from the dictionary as it's read.
   among the rows that match none. `--borehole` prints just that borehole's part of it.
 - **Each row that's left out is counted once** under "Rows in no known group", and no row of a group
   that the dictionary names is. A group with no rows under a borehole reads a plain `none` exactly
-  when no row was left out.
+  when no row was left out. A borehole can still read `none` if its only row has a damaged ID, since
+  that row goes under "Rows that match no borehole", which `--borehole` doesn't print.
 - **A listed row is marked `!`** exactly when one of the file's faults is on its line or in its
   header, with or without `--borehole`.
 - **Without `--borehole`, every fault that's found is printed,** and counted in the last line.
-- **With `--borehole`, no fault on one of its rows is missing,** and no other is printed. They keep
-  their text and order, and the last line counts the file's faults and those listed. Once the file
-  has been checked, the option is refused exactly when LOCA's key has several headings or no LOCA row
-  has the ID.
-- **A file with a fault never passes,** whichever borehole is asked for. Once a file has been
-  checked, the exit code is 0 if it has no faults and 1 if it has any, unless it's 3, for lost
-  output, or 2, with no report, for a refused `--borehole`. A file that wasn't checked never gets 0,
-  except with `--help`.
+- **With `--borehole`, every fault on a row with that ID is printed,** and no other. They keep their
+  text and order, and the last line counts the file's faults and those listed. This doesn't cover a
+  fault in a header, or a row whose ID can't be read because the ID, its heading or the word DATA is
+  damaged. Those faults are only counted, so `0 listed` doesn't mean that the borehole is sound.
+- **`--borehole` is refused** exactly when LOCA's key has several headings, or no LOCA row has the ID.
+  Then there's no report, and the exit code is 2.
+- **A file with a fault never passes,** whichever borehole is asked for. Apart from `--help`, exit
+  code 0 means that the file was checked, it has no faults, and its report was printed. A file
+  with a fault gets its report and exit code 1, unless `--borehole` is refused or the report is lost.
 - **No input crashes the program,** short of running out of memory, or makes the checks or the
   report loop forever.
 
 Where the proofs stop, these are only tested:
 - Opening the files that the command names, reading the dictionary's text, and splitting the file
-  into lines and fields. That a sound dictionary is accepted, and keeps every link but LOCA's to
-  PROJ, is only tested too.
+  into lines and fields.
+- That a sound dictionary is accepted, and that `parent PROJ` under LOCA is the only link ignored.
 - That each mistake in syntax is reported, and that sound syntax never is. The proofs only show that
   a row which can't be checked has a fault.
-- The depth faults of a file that doesn't pass, but for overlapping layers having one. So are the
-  check against a parent's depths, which layer an overlap names, that sound depths never get a fault,
-  and that the other checks ignore the depth settings.
+- That sound depths never get a fault, and that each bad one gets the right fault on the right line.
+  The proofs only show that the file fails, and that overlapping layers are both faulty.
+- The check against a parent's depths, gaps in a borehole with no known end, and that the surface is
+  at 0 m.
+- That the other checks ignore the depth settings.
 - Which dates, times and angles are valid. The proofs only show that DT, T and DMS get those checks.
 - The text that's printed for each fault, including its line number, and the order of faults and
   of rows.
 - That the rows left out get one line for each group, in the file's order, with the right line
   numbers.
-- The message for a refused `--borehole`.
+- The message for a refused `--borehole`, and that exit code 3 is given only when the report couldn't
+  be written.
 - The text of the summary's headings and values, and its alignment, which a library does.
 
 No rule is left to a check at run time. The tests compare whole reports with two plain models. One
