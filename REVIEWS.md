@@ -37,3 +37,53 @@ examples/clean.ags and examples/site.dict. The worst is first.
    pass.
 7. **One long value swells the report.** A description of 100,000 characters among 2,000 faulty
    layers turns a 170 KB file into a 200 MB report.
+
+## 2027-01-06, of fbbe2f0
+A second look, where the review above didn't go. **One bug found, a small one.** No faulty file passed.
+
+### Bug: one stray byte in another borehole's row makes `--borehole` deny an ID that's there
+Name a borehole `BHÅ` in UTF-8, and put a Windows-1252 degree sign in one of BH1's descriptions:
+
+    LC_ALL=C sed 's/BH2/BH\xc3\x85/; s/TOPSOIL/TOPSOIL 5\xb0/' examples/clean.ags > tmp/mixed.ags
+    tmp/main -d examples/site.dict -b BHÅ tmp/mixed.ags
+
+- **The right answer** is BHÅ's report, with its two "isn't ASCII" faults on lines 12 and 21,
+  `3 faults found, 2 listed.` and exit code 1. Line 12 has that ID byte for byte, and README.md says
+  that an ID matches as written, and is refused only if no LOCA row has it. Without the degree sign,
+  the program does list those two faults.
+- **The program** prints no report, says `no LOCA row has LOCA_ID "BHÅ"`, and exits with 2. Without
+  `-b`, it calls the borehole `BHÃ�`. A file that's all UTF-8 is refused in the same way if it's cut
+  short in the middle of a character, such as the `Å` on line 21.
+
+### What else was tried, on the built program
+- Every string of up to 9 quotes, commas, spaces and `a`s as the end of a row, under three widths of
+  header, against a pattern for sound quoting. Also 17,000 orders of up to 6 kinds of line.
+- 4,200 copies of the examples with a line moved or repeated, or one or two lost. Each report matched
+  that of d0cab85, from before `--borehole`, and kept every fault found without the depth settings.
+- 29 awkward IDs, such as `null`, `--help` and an empty one, in each way of writing `-b`.
+- Sorting by `NaN`, `inf`, `-0`, `+.5e+1` and very long numbers. Only those past 15 figures or 1e308
+  were out of order. Also week dates, long years, a spreadsheet's CSV, and a line break in a value.
+- A file replaced or rewritten during 200 runs, input and output stalled for 35 seconds, and no
+  standard output at all.
+- A 2.2 GB file, a key of 500 columns, and a chain of 5,000 parents. None took over 6 seconds.
+
+### For the owner to decide
+These add to the seven above, and start from the same two files. The worst is first.
+
+8. **A group that loses its GROUP and HEADING lines is misfiled, even below a group that has rows.**
+   Delete lines 23 and 24, or write `Group` and `Heading` on them. BH1's samples are listed, marked
+   faulty, as its soil layers, above a plain `Samples: none`. The file fails. It's the harm of item 5,
+   which README.md calls the one case that can't be told apart. Should a second UNIT or TYPE line below
+   a row start a lost group, as a second HEADING line does?
+9. **A trailing space hides a duplicate.** Repeat line 28 with `"2 "` for `"2"`. Keys match as written,
+   so the file passes, and the summary lists two samples that look the same. Should a space at either
+   end of a key be a fault?
+10. **A forgotten `parent` line turns the check off without a word.** Take `parent` and `extent` out of
+    LNMC's entry, and a test from a borehole `BH9`, which doesn't exist, passes.
+11. **A sample with no base sets no lower limit on its tests.** On line 34, write `11.10` for `1.10`.
+    The specimen is 10 m below the top of its sample, and passes.
+12. **A unit that isn't supported is blamed on the values.** Under T with the unit `hh:mm:ss.s`,
+    `00:00:01.5` "isn't an elapsed time in the form of its unit". Nothing says to change the unit.
+13. **Memory grows with boreholes times shown columns, even for groups that the file lacks.** With a
+    dictionary that shows 15 columns in each of 150 groups, a 350 KB file of 20,000 boreholes took
+    4.9 GB.
