@@ -1,35 +1,7 @@
 // Runs the real main with --borehole, and compares all that it prints.
-import server/scenarios { CommandResult, run_command }
+import server/scenarios { CommandResult }
 import ./helpers { ags }
-import ./main
-
-const site_dictionary = """
-  group LOCA
-    key LOCA_ID
-    depth LOCA_FDEP
-    title Location
-    show LOCA_FDEP Depth
-  group GEOL
-    parent LOCA
-    key LOCA_ID GEOL_TOP GEOL_BASE
-    layers GEOL_TOP GEOL_BASE
-    title Soil layers
-    show GEOL_TOP Top
-    show GEOL_BASE Base
-  group SAMP
-    parent LOCA
-    key LOCA_ID SAMP_TOP SAMP_REF
-    extent SAMP_TOP SAMP_BASE
-    title Samples
-    show SAMP_TOP Top
-    show SAMP_BASE Base
-  group LNMC
-    parent SAMP
-    key LOCA_ID SAMP_TOP SAMP_REF SPEC_DPTH
-    extent SPEC_DPTH
-  group PROJ
-    key PROJ_ID
-  """
+import ./runs { expect_run, not_checked }
 
 const three_boreholes = """
   GROUP|LOCA
@@ -67,16 +39,6 @@ const three_boreholes = """
   DATA|BH1|1.00|2|1.00|19
   DATA|BH2|2.00|1|2.00|33
   """
-
-const not_checked =
-  "Not checked: the standard dictionary, pick lists, record links and file attachments."
-
-fn expect_run(shorthand: Str, options: Str, expected: CommandResult, rules: Str = site_dictionary) {
-  file = ags(shorthand)
-  scenarios.run(main.main, autostart: false, files: [("site.ags", file), ("dict", rules)], () => {
-    expect run_command("-d dict {options} site.ags") == expected
-  })
-}
 
 test "a clean file passes, and only the borehole is summarized" with scenarios {
   file = """
@@ -116,7 +78,7 @@ test "a clean file passes, and only the borehole is summarized" with scenarios {
     No faults found.
 
     """
-  expect_run(file, "--borehole 'TP 1'", CommandResult { stdout })
+  expect_run(ags(file), "--borehole 'TP 1'", CommandResult { stdout })
 }
 
 test "the borehole's faults are listed, even in a group that isn't shown" with scenarios {
@@ -143,7 +105,7 @@ test "the borehole's faults are listed, even in a group that isn't shown" with s
     7 faults found, 4 listed.
 
     """
-  expect_run(three_boreholes, "--borehole BH1", CommandResult { exit_code: 1, stdout })
+  expect_run(ags(three_boreholes), "--borehole BH1", CommandResult { exit_code: 1, stdout })
 }
 
 test "a file fails even if every fault is in another borehole" with scenarios {
@@ -163,7 +125,7 @@ test "a file fails even if every fault is in another borehole" with scenarios {
     7 faults found, 0 listed.
 
     """
-  expect_run(three_boreholes, "-b BH2", CommandResult { exit_code: 1, stdout })
+  expect_run(ags(three_boreholes), "-b BH2", CommandResult { exit_code: 1, stdout })
 }
 
 test "a duplicated borehole has both its rows, in any order of groups" with scenarios {
@@ -222,7 +184,7 @@ test "a duplicated borehole has both its rows, in any order of groups" with scen
     7 faults found, 5 listed.
 
     """
-  expect_run(file, "-b BH1", CommandResult { exit_code: 1, stdout })
+  expect_run(ags(file), "-b BH1", CommandResult { exit_code: 1, stdout })
 }
 
 test "the last line has both counts even if every fault is listed" with scenarios {
@@ -272,7 +234,7 @@ test "the last line has both counts even if every fault is listed" with scenario
     1 fault found, 1 listed.
 
     """
-  expect_run(file, "-b BH2", CommandResult { exit_code: 1, stdout })
+  expect_run(ags(file), "-b BH2", CommandResult { exit_code: 1, stdout })
 }
 
 test "without the option, the report is of the whole file" with scenarios {
@@ -330,12 +292,12 @@ test "without the option, the report is of the whole file" with scenarios {
     7 faults found.
 
     """
-  expect_run(three_boreholes, "", CommandResult { exit_code: 1, stdout })
+  expect_run(ags(three_boreholes), "", CommandResult { exit_code: 1, stdout })
 }
 
 test "an ID that no LOCA row has gets no report" with scenarios {
   stderr = "agscheck: no LOCA row has LOCA_ID \"bh1\"\n"
-  expect_run(three_boreholes, "--borehole bh1", CommandResult { exit_code: 2, stderr })
+  expect_run(ags(three_boreholes), "--borehole bh1", CommandResult { exit_code: 2, stderr })
 }
 
 test "the option is refused if LOCA's key has two headings" with scenarios {
@@ -348,7 +310,7 @@ test "the option is refused if LOCA's key has two headings" with scenarios {
     DATA|BH1|North|4.00
     """
   stderr = "agscheck: --borehole needs LOCA's key to be one heading, not LOCA_ID LOCA_SITE\n"
-  expect_run(file, "-b BH1", CommandResult { exit_code: 2, stderr }, rules)
+  expect_run(ags(file), "-b BH1", CommandResult { exit_code: 2, stderr }, rules)
 }
 
 test "a faulty header still marks the rows, and rows that are left out are counted" with scenarios {
@@ -386,5 +348,5 @@ test "a faulty header still marks the rows, and rows that are left out are count
     3 faults found, 0 listed.
 
     """
-  expect_run(file, "-b BH1", CommandResult { exit_code: 1, stdout })
+  expect_run(ags(file), "-b BH1", CommandResult { exit_code: 1, stdout })
 }
