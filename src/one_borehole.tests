@@ -350,3 +350,151 @@ test "a faulty header still marks the rows, and rows that are left out are count
     """
   expect_run(ags(file), "-b BH1", CommandResult { exit_code: 1, stdout })
 }
+
+test "a damaged row and a mistyped ID are listed, since they may be its own" with scenarios {
+  file = """
+    GROUP|LOCA
+    HEADING|LOCA_ID|LOCA_FDEP
+    UNIT||m
+    TYPE|ID|2DP
+    DATA|BH1|12.00
+    DATA|BH2|6.50
+
+    GROUP|GEOL
+    HEADING|LOCA_ID|GEOL_TOP|GEOL_BASE|GEOL_DESC
+    UNIT||m|m|
+    TYPE|ID|2DP|2DP|X
+    DATA|BH1|0.00|12.0|CLAY
+    Data|BH2|0.00|6.50|SAND
+
+    GROUP|SAMP
+    HEADING|LOCA_ID|SAMP_TOP|SAMP_REF|SAMP_BASE
+    UNIT||m||m
+    TYPE|ID|2DP|X|2DP
+    DATA|BH2|1.00|1|1.45
+
+    GROUP|LNMC
+    HEADING|LOCA_ID|SAMP_TOP|SAMP_REF|SPEC_DPTH|LNMC_MC
+    UNIT||m||m|%
+    TYPE|ID|2DP|X|2DP|2SF
+    DATA|BH 2|1.00|1|1.10|20
+    """
+  stdout = """
+    Faults
+      line 13: the line doesn't start with GROUP, HEADING, UNIT, TYPE or DATA
+      line 25: no parent: no SAMP row has LOCA_ID "BH 2", SAMP_TOP "1.00", SAMP_REF "1"
+
+    Borehole BH2
+      Location
+        Line  Depth
+           6  6.50 m
+      Soil layers: none
+      Samples
+        Line  Top     Base
+          19  1.00 m  1.45 m
+
+    Rows that match no borehole
+      Soil layers
+        Line  Top  Base
+    !     13  ?    ?     FAULTY
+
+    {not_checked}
+    3 faults found, 2 listed.
+
+    """
+  expect_run(ags(file), "-b BH2", CommandResult { exit_code: 1, stdout })
+}
+
+test "rows under a misspelled key heading or an unknown group are listed" with scenarios {
+  file = """
+    GROUP|LOCA
+    HEADING|LOCA_ID|LOCA_FDEP
+    UNIT||m
+    TYPE|ID|2DP
+    DATA|BH1|12.00
+    DATA|BH2|6.50
+
+    GROUP|SAMP
+    HEADING|LOCA_1D|SAMP_TOP|SAMP_REF|SAMP_BASE
+    UNIT||m||m
+    TYPE|ID|2DP|X|2DP
+    DATA|BH1|1.00|1|1.45
+    DATA|BH2|2.00|1|
+
+    GROUP|ISPT
+    HEADING|LOCA_ID|ISPT_TOP
+    UNIT||m
+    TYPE|ID|2DP
+    DATA|BH2|1.5
+    """
+  stdout = """
+    Faults
+      line 8: the group has no heading LOCA_ID, which is part of its key
+      line 15: ISPT isn't in the dictionary, so its rows aren't matched or summarized
+      line 19: ISPT_TOP "1.5" isn't a number with 2 decimal places
+
+    Borehole BH1
+      Location
+        Line  Depth
+           5  12.00 m
+      Soil layers: none found (see "Rows in no known group")
+      Samples: none found (see "Rows in no known group")
+
+    Rows that match no borehole
+      Samples
+        Line  Top     Base
+    !     12  1.00 m  1.45 m  FAULTY HEADER, line 8
+    !     13  2.00 m  -       FAULTY HEADER, line 8
+
+    Rows in no known group
+    ! 1 row on line 19
+
+    {not_checked}
+    3 faults found, 3 listed.
+
+    """
+  expect_run(ags(file), "-b BH1", CommandResult { exit_code: 1, stdout })
+}
+
+test "faults in a header and in the whole file are listed" with scenarios {
+  file = """
+    GROUP|LOCA
+    HEADING|LOCA_ID|LOCA_FDEP
+    UNIT||m
+    TYPE|ID|2DP
+    DATA|BH1|12.00
+    DATA|BH2|6.50
+
+    GROUP|SAMP
+    HEADING|LOCA_ID|SAMP_TOP|SAMP_REF|SAMP_BASE
+    UNIT||m||m
+    TYPE|ID|2DP|X|2DP
+    DATA|BH1|1.00|1|1.45
+    DATA|BH2|7.00|1|
+
+    GROUP|LNMC
+    HEADING|LOCA_ID|SAMP_TOP|SAMP_REF|SPEC_DPTH|LNMC_MC
+    UNIT||m||m|%
+    TYPE|ID|2DP|X|2DP|2FS
+    DATA|BH1|1.00|1|1.10|abc
+    """
+  stdout = """
+    Faults
+      file: its lines end with LF, and not CR LF
+      line 18: LNMC_MC has the unknown type "2FS"
+
+    Borehole BH1
+      Location
+        Line  Depth
+           5  12.00 m
+      Soil layers: none
+      Samples
+        Line  Top     Base
+          12  1.00 m  1.45 m
+
+    {not_checked}
+    3 faults found, 2 listed.
+
+    """
+  expect_run(ags(file).replace("\r\n", "\n"), "-b BH1", CommandResult { exit_code: 1, stdout })
+}
