@@ -18,8 +18,9 @@ pub fn refusal(groups: Groups, dictionary: Dictionary, id: Str) -> Text? {
 
 // Returns the faults on the borehole's rows, in every group that the dictionary names.
 pub fn faults_of(checked: Checked, dictionary: Dictionary, id: Str) -> List<Fault> {
+  // A fault is left out only if it's another borehole's.
   claim result == checked.faults.filter(fault => {
-    fault.line is some(line) and has_row_at(checked.groups, dictionary, id, line)
+    not (fault.line is some(line) and has_other_row_at(checked.groups, dictionary, id, line))
   })
 
   // An engineer who mends all that's listed leaves no fault on a row with their ID.
@@ -57,4 +58,20 @@ spec fn has_row_at(groups: Groups, dictionary: Dictionary, id: Str, line: Int) -
   any name in dictionary.entries.keys() {
     any row in rows_of(groups, name) { row.line == line and names_borehole(row, dictionary, id) }
   }
+}
+
+spec fn has_other_row_at(groups: Groups, dictionary: Dictionary, id: Str, line: Int) -> Bool {
+  any name in dictionary.entries.keys() {
+    any row in rows_of(groups, name) {
+      row.line == line and names_other_borehole(row, groups, dictionary, id)
+    }
+  }
+}
+
+spec fn names_other_borehole(row: Row, groups: Groups, dictionary: Dictionary, id: Str) -> Bool {
+  key = dictionary.entries.get(borehole_group)?.key else return false
+  key.size == 1
+    and row.value(key[0]) is some(other)
+    and other != id
+    and any borehole in rows_of(groups, borehole_group) { borehole.value(key[0]) == other }
 }

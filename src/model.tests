@@ -144,9 +144,7 @@ fn expected_summary(site: Site, faults: [Found], id: Str?) -> List<Text> {
   }
 
   unplaced = rules.flat_map(rule => expected_table(site, rule, none, faults))
-  if id is none and not unplaced.is_empty() {
-    lines.append(["Rows that match no borehole"] + unplaced)
-  }
+  if not unplaced.is_empty() { lines.append(["Rows that match no borehole"] + unplaced) }
 
   if not left_out.is_empty() { lines.append(["Rows in no known group"] + left_out) }
   lines
@@ -163,8 +161,11 @@ fn lines_with_id(site: Site, names: [Text], id: Str) -> List<Int> {
 
 fn expected_listed(site: Site, faults: [Found], id: Str?) -> List<Found> {
   wanted = id else return faults
-  lines = lines_with_id(site, site.rules.map(rule => rule.name), wanted)
-  faults.filter(fault => lines.has(fault.line))
+  hidden = records_of(site, "LOCA")
+    .filter_map(record => borehole_of(site, record))
+    .filter(other => other != wanted)
+    .flat_map(other => lines_with_id(site, site.rules.map(rule => rule.name), other))
+  faults.filter(fault => not hidden.has(fault.line))
 }
 
 fn read_fault(text: Str) -> Found? {

@@ -1,6 +1,7 @@
 // Tests of whole reports: against a model of the spec, and on damaged files.
 import random
 import ./dictionary as dictionaries
+import ./groups { rows_of }
 import ./helpers { ags }
 import ./validation as validating
 
@@ -200,13 +201,35 @@ test "wherever a file is cut off or loses a byte, a row that's listed unmarked i
 
 const insertions: List<Text> = ["", `"`, ",", " ", "\n", "\r", "\r\n", "°"]
 
+fn spliced(edit rng: random.Rng, file: [u8]) -> List<u8> {
+  start = rng.below(file.size)
+  end = min(start + rng.below(4), file.size)
+  concat([file[..start], insertions[rng.below(insertions.size)], file[end..]])
+}
+
 test "however a file is spliced, a row that's listed unmarked is intact" (seed: u64) {
   var rng = random.new(seed), file = copy clean_file
   for _ in 0..10 {
-    start = rng.below(file.size)
-    end = min(start + rng.below(4), file.size)
-    file = concat([file[..start], insertions[rng.below(insertions.size)], file[end..]])
+    file = spliced(edit rng, file)
     expect_unmarked_rows_intact(file)
+  }
+}
+
+test "however a file is spliced, each fault and row is in some borehole's report" (seed: u64) {
+  rules = dictionaries.parse(site_dictionary.utf8_lossy())
+  var rng = random.new(seed), file = copy clean_file
+  for _ in 0..5 {
+    file = spliced(edit rng, file)
+    checked = validating.validate(file, rules)
+    whole = write(checked, rules)
+    reports = rows_of(checked.groups, "LOCA")
+      .filter_map(row => write(checked, rules, try row.value("LOCA_ID")))
+    if reports.is_empty() { return }  // The damage has left no borehole to ask for.
+
+    // Only the last line, which counts the faults that are listed, may differ.
+    lines = whole.lines()
+    printed = Set.of(reports.flat_map(report => report.lines().map(line => "{line}")))
+    expect lines[..lines.size - 1].filter(line => not printed.has(line)) == []
   }
 }
 

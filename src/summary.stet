@@ -14,10 +14,11 @@ const left_out_title = "Rows in no known group"
 // With an ID, only that borehole is printed. The rows that are left out may be its own, so they're
 // still counted.
 pub fn write(checked: Checked, dictionary: Dictionary, id: Str? = none) -> Text {
+  // A part is left out only if it's another borehole's.
   spec runs = layout.left_out(checked.groups, dictionary)
   claim result
     == layout.arrange(checked, dictionary)
-        .filter(part => if id is some(wanted) { part.borehole is some([key]) and key == wanted })
+        .filter(part => not is_other_borehole(part, id))
         .flat_map(part => write_part(part, runs.size > 0).into_bytes())
       + write_left_out(runs).bytes
 
@@ -138,6 +139,10 @@ fn cell(row: Row, heading: Str) -> Text {
   if value.is_empty() { return "-" }
   is_format = column.data_type is some(:date_time | :elapsed_time)
   if column.unit.is_empty() or is_format { value } else { "{value} {column.unit}" }
+}
+
+spec fn is_other_borehole(part: Part, id: Str?) -> Bool {
+  id is some(wanted) and part.borehole is some([other]) and other != wanted
 }
 
 spec fn is_line_for(line: [Text], listed: Listed) -> Bool {
