@@ -1,9 +1,7 @@
 # Notes
 
 ## Open questions about the spec
-- **Should `--borehole` list a fault in the header above one of the borehole's rows?** Here it
-  doesn't, since a header isn't a row. The fault is counted, and the row still reads `FAULTY HEADER`
-  with the line. But if the group isn't shown, only the count tells of it.
+None.
 
 ## Rules that must always hold
 1. Two rows are called duplicates when all their key fields match, and only then.
@@ -12,7 +10,7 @@
 3. A number passes only if, as written, it has its column's decimal places or significant figures.
 4. A row in the summary is marked if it, or its group's header, has a fault.
 5. No row of a summarized group is dropped from the summary, or shown under another borehole.
-   With `--borehole`, only the rows that aren't that borehole's are dropped.
+   With `--borehole`, only the rows that are another borehole's are dropped.
 6. A damaged line never stops the check or crashes it, and its fault names the right line.
 7. Every row of a file is in a group that the dictionary names, or is counted under "Rows in no
    known group", and never both.
@@ -21,7 +19,8 @@
    end exactly once, and no checked depth lies below that end.
 10. Both of two overlapping layers are faulty, wherever they are in the file.
 11. Depth settings never remove or change another fault.
-12. No fault on one of a borehole's rows is missing from its `--borehole` report.
+12. A borehole's report leaves out a fault, or a row of the summary, only if it's another
+    borehole's. So no fault on one of its own rows is missing.
 13. A file with a fault anywhere never passes, whichever borehole is asked for.
 14. Without `--borehole`, the report is of the whole file, and that option has no part in it.
 
@@ -70,5 +69,5 @@
 - A row is compared with its own parent only, even if that has no depths and the next one up does.
 - `--borehole` keeps "Rows in no known group" whole, by rules 7 and 8, since any of those rows may
   be the borehole's.
-- Under `--borehole`, a row with the ID is the borehole's even if its group doesn't descend from LOCA.
-  One that's cut short before the ID, or is of no known kind, is no borehole's.
+- Under `--borehole`, a row can be another borehole's even if it's damaged, or its group doesn't
+  descend from LOCA. One that's cut short before the ID, or is of no known kind, is no borehole's.

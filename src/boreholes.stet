@@ -1,7 +1,7 @@
-// Picks out what belongs to one borehole, for a report that's cut down to it.
+// Cuts a report down to one borehole, by leaving out only what is another's.
 import ./dictionary { Dictionary, borehole_group }
 import ./faults { Fault }
-import ./groups { Groups, Row, rows_of }
+import ./groups { Groups, Row, has_one_row_per_line, rows_of }
 import ./validation { Checked }
 
 // Says why there can be no report on this borehole, or returns none if there can.
@@ -12,12 +12,14 @@ pub fn refusal(groups: Groups, dictionary: Dictionary, id: Str) -> Text? {
   key = dictionary.entry(borehole_group).key
   [heading] =
     key else return "--borehole needs {borehole_group}'s key to be one heading, not {key.join(" ")}"
-  if rows_of(groups, borehole_group).any(row => has_id(row, key, id)) { return none }
+  if rows_of(groups, borehole_group).any(row => row.value(heading) == id) { return none }
   "no {borehole_group} row has {heading} \"{id}\""
 }
 
-// Returns the faults on the borehole's rows, in every group that the dictionary names.
+// Returns the faults that the borehole's report lists. One that's no borehole's may be this one's.
 pub fn faults_of(checked: Checked, dictionary: Dictionary, id: Str) -> List<Fault> {
+  proved require has_one_row_per_line(checked.groups)
+
   // A fault is left out only if it's another borehole's.
   claim result == checked.faults.filter(fault => {
     not (fault.line is some(line) and has_other_row_at(checked.groups, dictionary, id, line))
@@ -32,32 +34,42 @@ pub fn faults_of(checked: Checked, dictionary: Dictionary, id: Str) -> List<Faul
     }
   }
 
-  lines = lines_of(checked.groups, dictionary, id)
-  checked.faults.filter(fault => fault.line is some(line) and lines.has(line))
+  lines = lines_of_others(checked.groups, dictionary, id)
+  checked.faults.filter(fault => not (fault.line is some(line) and lines.has(line)))
 }
 
-fn lines_of(groups: Groups, dictionary: Dictionary, id: Str) -> Set<Int> {
-  claim every line: Int { result.has(line) == has_row_at(groups, dictionary, id, line) }
+fn lines_of_others(groups: Groups, dictionary: Dictionary, id: Str) -> Set<Int> {
+  claim every line: Int {
+    result.has(line) == has_other_row_at(groups, dictionary, id, line)
+  }
 
-  key = dictionary.entry(borehole_group).key
+  [heading] = dictionary.entry(borehole_group).key else return Set()
+  others = other_ids(rows_of(groups, borehole_group), heading, id)
   Set.of(dictionary.entries.keys().flat_map(name => {
-    rows_of(groups, name).filter_map(row => if has_id(row, key, id) { row.line } else { none })
+    rows_of(groups, name).filter_map(row => {
+      if row.value(heading) is some(other) and others.has(other) { row.line } else { none }
+    })
   }))
 }
 
-fn has_id(row: Row, key: [Text], id: Str) -> Bool { key is [heading] and row.value(heading) == id }
+fn other_ids(boreholes: [Row], heading: Str, id: Str) -> Set<Text> {
+  claim every other: Text {
+    result.has(other) == (other != id and any row in boreholes { row.value(heading) == other })
+  }
+
+  var ids = Set<Text>()
+  for row in boreholes {
+    if row.value(heading) is some(other) and other != id { ids.add(other) }
+  }
+
+  ids
+}
 
 // The terms that the claims use.
 
 spec fn names_borehole(row: Row, dictionary: Dictionary, id: Str) -> Bool {
   key = dictionary.entries.get(borehole_group)?.key else return false
   key.size == 1 and row.value(key[0]) == id
-}
-
-spec fn has_row_at(groups: Groups, dictionary: Dictionary, id: Str, line: Int) -> Bool {
-  any name in dictionary.entries.keys() {
-    any row in rows_of(groups, name) { row.line == line and names_borehole(row, dictionary, id) }
-  }
 }
 
 spec fn has_other_row_at(groups: Groups, dictionary: Dictionary, id: Str, line: Int) -> Bool {

@@ -32,30 +32,43 @@ fn refusal_of(shorthand: Str, id: Str, text: Str = dictionary_text) -> Text? {
   refusal(validating.validate(ags(shorthand), rules).groups, rules, id)
 }
 
-test "a row's faults go to the ID that it has, as written" {
+test "a row's faults are left out only if it has another borehole's ID, as written" {
   rows = "DATA|a|BH1\nDATA|b|BH10\nDATA|c|bh1\nDATA|d|BH1 \nDATA|e|TP 1\nDATA|BH1|"
   file = ags(loca + header("SAMP") + rows)
-  expect listed_lines(file, "BH1") == [11]
-  expect listed_lines(file, "TP 1") == [15]
+  expect listed_lines(file, "BH1") == [11, 12, 12, 13, 13, 14, 14, 16, 16]
+  expect listed_lines(file, "TP 1") == [12, 12, 13, 13, 14, 14, 15, 16, 16]
 }
 
 test "a lab test whose sample is missing has all its faults listed" {
   expect listed_lines(ags(loca + header("LNMC") + "DATA|a|BH1"), "BH1") == [11, 11]
 }
 
-test "a row is the borehole's in any group that the dictionary names, and in no other" {
-  expect listed_lines(ags(loca + header("NOTE") + "DATA|a|BH1"), "BH1") == [11]
-  expect listed_lines(ags(loca + header(each("MISC", "")) + "DATA|a|BH1"), "BH1") == []
+test "a row is another borehole's in any group that the dictionary names, and in no other" {
+  named = ags(loca + header("NOTE") + "DATA|a|BH1")
+  expect listed_lines(named, "BH1") == [11]
+  expect listed_lines(named, "TP 1") == []
+
+  unknown = ags(loca + header(each("MISC", "")) + "DATA|a|BH1")
+  expect listed_lines(unknown, each("BH1", "TP 1")) == [7, 11]
 }
 
-test "a damaged row is the borehole's if its ID can still be read" {
-  file = ags(loca + header("SAMP") + "DATA|1|BH1|extra\nDATA|BH1\nDAT|2|BH1")
-  expect listed_lines(file + "\"DATA\",3,BH1\r\n", "BH1") == [11, 14]
+test "a damaged row is another borehole's only if its ID can still be read" {
+  rows = "DATA|1|BH1|extra\nDATA|BH1\nDAT|2|BH1"
+  file = ags(loca + header("SAMP") + rows) + "\"DATA\",3,BH1\r\n"
+  expect listed_lines(file, "BH1") == [11, 12, 13, 14]
+  expect listed_lines(file, "TP 1") == [12, 13]
 }
 
-test "a fault in a header or in the whole file is on no borehole's row" {
+test "a fault in a header or in the whole file is listed for every borehole" {
   file = ags(loca + header("SAMP").replace("0DP", "0D") + "DATA|1|BH1")
-  expect listed_lines(file.replace("\r\n", "\n"), "BH1") == []
+  expect listed_lines(file.replace("\r\n", "\n"), each("BH1", "TP 1")) == [none, 10]
+}
+
+test "a faulty LOCA row is another borehole, and so is one with an empty ID" {
+  file = ags(loca + "DATA|BH2|extra\nDATA|\n" + header("SAMP") + "DATA|a|BH2\nDATA|b|")
+  expect listed_lines(file, "BH1") == []
+  expect listed_lines(file, "BH2") == [7, 13]
+  expect listed_lines(file, "") == [14]
 }
 
 test "an ID is refused unless a LOCA row has it, as written" {

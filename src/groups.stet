@@ -1,7 +1,7 @@
 // Gathers lines into groups, and checks that each has its header and rows of the right width.
 import ./data_types { DataType, declares }
 import ./faults { Fault, has_fault_at }
-import ./lines { Line, are_misquotes_reported }
+import ./lines { Line, are_in_order, are_misquotes_reported }
 
 // `data_type` is none only if the header has a fault.
 pub data Column { heading: Text, unit: Text, data_type: DataType? }
@@ -70,9 +70,10 @@ pub fn is_heading_name(name: Str) -> Bool {
 }
 
 pub fn gather(lines: [Line], edit faults: List<Fault>) -> Groups {
-  proved require are_misquotes_reported(lines, faults)
+  proved require are_misquotes_reported(lines, faults), are_in_order(lines)
   claim (old faults).is_prefix_of(faults)
   claim are_rows_complete_or_faulty(result, faults)
+  claim has_one_row_per_line(result)
   spec expected = split_blocks(lines)
 
   // A group has a row for each line of data in the blocks with its name, in order, and no others.
@@ -108,6 +109,8 @@ pub fn gather(lines: [Line], edit faults: List<Fault>) -> Groups {
     add_block(edit groups, block, edit faults)
   }
 
+  proof blocks_share_no_line(blocks)
+  proof rows_share_no_line(groups, blocks)
   groups
 }
 
@@ -433,6 +436,33 @@ pub spec fn are_rows_complete_or_faulty(groups: Groups, faults: [Fault]) -> Bool
   }
 }
 
+// No line is read in two ways, so it can't be the row of two boreholes.
+pub spec fn has_one_row_per_line(groups: Groups) -> Bool {
+  every _, group in groups {
+    every _, other in groups {
+      every a in group.rows {
+        every b in other.rows {
+          if a.line == b.line {
+            every heading: Text { a.value(heading) == b.value(heading) }
+          }
+        }
+      }
+    }
+  }
+}
+
+spec fn is_each_line_in_one_place(blocks: [[Line]]) -> Bool {
+  every i, block in blocks {
+    every j, other in blocks {
+      every m, a in block {
+        every n, b in other {
+          if a.number == b.number { i == j and m == n }
+        }
+      }
+    }
+  }
+}
+
 pub spec fn is_complete(row: Row, group: Group) -> Bool {
   (any header in group.headers { identical(header, row.header) })
     and row.header.lines.has(row.header.line)
@@ -538,4 +568,30 @@ spec fn is_column_of(column: Column, index: Int, headings: [Text], block: [Line]
 spec fn fields_after(block: [Line], word: Str) -> [Text] {
   index = block.find_where(line => word_on(line) == word) else return []
   values_on(block[index])
+}
+
+proof fn blocks_share_no_line(blocks: [[Line]]) {
+  spec lines = blocks.flat_map(block => block)
+
+  require are_in_order(lines)
+
+  claim is_each_line_in_one_place(blocks)
+  claim every block in blocks {
+    every line in block {
+      lines.size > 0 and line.number <= lines[lines.size - 1].number
+    }
+  }
+
+  if blocks.size > 0 { blocks_share_no_line(blocks[..blocks.size - 1]) }
+}
+
+proof fn rows_share_no_line(groups: Groups, blocks: [[Line]]) {
+  require is_each_line_in_one_place(blocks)
+  require every _, group in groups {
+    every row in group.rows {
+      any block in blocks { is_row_of(row, block) }
+    }
+  }
+
+  claim has_one_row_per_line(groups)
 }

@@ -17,6 +17,7 @@ data Field { value: Text, misquote: Misquote?, rest: Str? }
 pub fn read(file: [u8], edit faults: List<Fault>) -> List<Line> {
   claim (old faults).is_prefix_of(faults)
   claim are_misquotes_reported(result, faults)
+  claim are_in_order(result)
 
   text = decode(file, edit faults)
   check_line_endings(text, edit faults)
@@ -26,6 +27,7 @@ pub fn read(file: [u8], edit faults: List<Fault>) -> List<Line> {
 fn number_lines(texts: [Str], edit faults: List<Fault>) -> List<Line> {
   claim (old faults).is_prefix_of(faults)
   claim are_misquotes_reported(result, faults)
+  claim are_in_order(result)
 
   // Damage to one line doesn't lose or renumber another, or put a fault on it.
   claim result.map(line => line.number)
@@ -43,6 +45,8 @@ fn number_lines(texts: [Str], edit faults: List<Fault>) -> List<Line> {
 
   var lines = List<Line>()
   for index, line in texts {
+    invariant are_in_order(lines) and every done in lines { done.number <= index }
+
     number = index + 1
     check_characters(line, number, edit faults)
     if not line.is_blank() { lines.push(split_fields(line, number, edit faults)) }
@@ -139,6 +143,12 @@ fn read_field(text: Str) -> Field {
 pub spec fn are_misquotes_reported(lines: [Line], faults: [Fault]) -> Bool {
   every line in lines {
     if line.is_misquoted { has_fault_at(faults, line.number) }
+  }
+}
+
+pub spec fn are_in_order(lines: [Line]) -> Bool {
+  every j in 0..lines.size {
+    every i in 0..j { lines[i].number < lines[j].number }
   }
 }
 

@@ -56,8 +56,17 @@ test "a fault in the whole file makes the exit code 1, and marks no row" with sc
   })
 }
 
-test "a fault in the whole file fails each borehole, though it isn't listed" with scenarios {
+test "a fault in the whole file fails each borehole, and is listed" with scenarios {
   with_file(clean_file.replace("\r\n", "\n"), () => {
+    ran = run_command("-d dict -b BH1 site.ags")
+    fault = "file: its lines end with LF, and not CR LF"
+    expect ran.exit_code == 1 and ran.stdout.starts_with("Faults\n  {fault}\n\nBorehole BH1\n")
+    expect ran.stdout.ends_with("\n1 fault found, 1 listed.\n")
+  })
+}
+
+test "a fault in another borehole fails this one, though it isn't listed" with scenarios {
+  with_file(clean_file.replace("22.85", "22.8"), () => {
     ran = run_command("-d dict -b BH1 site.ags")
     expect ran.exit_code == 1 and ran.stdout.starts_with("Borehole BH1\n")
     expect ran.stdout.ends_with("\n1 fault found, 0 listed.\n")

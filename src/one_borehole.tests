@@ -86,6 +86,7 @@ test "the borehole's faults are listed, even in a group that isn't shown" with s
     Faults
       line 5: gap: no GEOL row from 11.00 m to 12.00 m
       line 13: GEOL_BASE "4.2" isn't a number with 2 decimal places
+      line 18: no parent: no LOCA row has LOCA_ID "bh1"
       line 32: LNMC_MC "21.4" isn't a number with 2 significant figures
       line 33: no parent: no SAMP row has LOCA_ID "BH1", SAMP_TOP "1.00", SAMP_REF "2"
 
@@ -101,15 +102,23 @@ test "the borehole's faults are listed, even in a group that isn't shown" with s
         Line  Top     Base
           24  1.00 m  1.45 m
 
+    Rows that match no borehole
+      Soil layers
+        Line  Top      Base
+    !     18  11.00 m  12.00 m  FAULTY
+
     {not_checked}
-    7 faults found, 4 listed.
+    7 faults found, 5 listed.
 
     """
   expect_run(ags(three_boreholes), "--borehole BH1", CommandResult { exit_code: 1, stdout })
 }
 
-test "a file fails even if every fault is in another borehole" with scenarios {
+test "a file fails even if no fault is on the borehole's own rows" with scenarios {
   stdout = """
+    Faults
+      line 18: no parent: no LOCA row has LOCA_ID "bh1"
+
     Borehole BH2
       Location
         Line  Depth
@@ -121,8 +130,13 @@ test "a file fails even if every fault is in another borehole" with scenarios {
         Line  Top     Base
           26  2.00 m  -
 
+    Rows that match no borehole
+      Soil layers
+        Line  Top      Base
+    !     18  11.00 m  12.00 m  FAULTY
+
     {not_checked}
-    7 faults found, 0 listed.
+    7 faults found, 1 listed.
 
     """
   expect_run(ags(three_boreholes), "-b BH2", CommandResult { exit_code: 1, stdout })
@@ -166,6 +180,8 @@ test "a duplicated borehole has both its rows, in any order of groups" with scen
       line 13: overlaps the layer on line 11
       line 19: duplicate of line 21: both have LOCA_ID "BH1"
       line 21: duplicate of line 19: both have LOCA_ID "BH1"
+      line 27: duplicate of line 28: both have PROJ_ID "P1"
+      line 28: duplicate of line 27: both have PROJ_ID "P1"
 
     Borehole BH1
       Location
@@ -181,7 +197,7 @@ test "a duplicated borehole has both its rows, in any order of groups" with scen
     !      5  1.00 m  0.50 m  FAULTY
 
     {not_checked}
-    7 faults found, 5 listed.
+    7 faults found, 7 listed.
 
     """
   expect_run(ags(file), "-b BH1", CommandResult { exit_code: 1, stdout })
@@ -332,6 +348,11 @@ test "a faulty header still marks the rows, and rows that are left out are count
     DATA|BH1|30.00|1
     """
   stdout = """
+    Faults
+      line 6: GOEL isn't in the dictionary, so its rows aren't matched or summarized
+      line 10: GEOL_BASE "12.0" isn't a number with 2 decimal places
+      line 11: the group has no column SAMP_TOP in m
+
     Borehole BH1
       Location
         Line  Depth
@@ -345,7 +366,7 @@ test "a faulty header still marks the rows, and rows that are left out are count
     ! 1 row on line 10
 
     {not_checked}
-    3 faults found, 0 listed.
+    3 faults found, 3 listed.
 
     """
   expect_run(ags(file), "-b BH1", CommandResult { exit_code: 1, stdout })

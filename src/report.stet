@@ -3,11 +3,13 @@ import printf
 import ./boreholes
 import ./dictionary { Dictionary }
 import ./faults { Fault }
+import ./groups { has_one_row_per_line }
 import ./summary
 import ./validation { Checked }
 
 // With an ID, the report is cut down to that borehole.
 pub fn write(checked: Checked, dictionary: Dictionary, id: Str? = none) -> Text {
+  proved require has_one_row_per_line(checked.groups)
   claim terminates
 
   // Every fault is printed, or else each of the borehole's. The whole file's mark the summary.

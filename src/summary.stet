@@ -11,8 +11,8 @@ const faulty_mark = "!"
 const unplaced_heading = "Rows that match no borehole\n"
 const left_out_title = "Rows in no known group"
 
-// With an ID, only that borehole is printed. The rows that are left out may be its own, so they're
-// still counted.
+// With an ID, the other boreholes aren't printed. A row that matches no borehole, or is in no known
+// group, may be this one's, so those stay.
 pub fn write(checked: Checked, dictionary: Dictionary, id: Str? = none) -> Text {
   // A part is left out only if it's another borehole's.
   spec runs = layout.left_out(checked.groups, dictionary)
@@ -26,9 +26,8 @@ pub fn write(checked: Checked, dictionary: Dictionary, id: Str? = none) -> Text 
   has_left_out = not left_out.is_empty()
   var text = ""
   for part in layout.arrange(checked, dictionary) {
-    if id is none or part.borehole is some([key]) and key == id {
-      text.add(write_part(part, has_left_out))
-    }
+    if id is some(wanted) and part.borehole is some([key]) and key != wanted { continue }
+    text.add(write_part(part, has_left_out))
   }
 
   text.add(write_left_out(left_out))

@@ -3,7 +3,10 @@ import ./data_types { fits }
 import ./depth_checks { are_all_usable, are_overlaps_faulty, fit_boreholes, is_checked }
 import ./dictionary { Dictionary, borehole_group, leads_to_boreholes }
 import ./faults { Fault, has_fault_at, in_line_order }
-import ./groups { Group, Groups, Row, is_complete, are_rows_complete_or_faulty, is_faulty, rows_of }
+import ./groups {
+  Group, Groups, Row, has_one_row_per_line, is_complete, are_rows_complete_or_faulty, is_faulty,
+  rows_of,
+}
 import ./keys { rows_match }
 import ./lines
 import ./relations { is_unmatched_at }
@@ -32,6 +35,7 @@ pub fn validate(file: [u8], dictionary: Dictionary) -> Checked {
 
   spec syntax = check_syntax(file)
   claim identical(result.groups, syntax.groups)
+  claim has_one_row_per_line(result.groups)
 
   // Every fault that a check finds is in the list, once.
   spec depth_faults = depth_checks.check_all(syntax.groups, dictionary)
@@ -65,6 +69,7 @@ pub fn validate(file: [u8], dictionary: Dictionary) -> Checked {
 
 fn check_syntax(file: [u8]) -> Checked {
   claim are_rows_complete_or_faulty(result.groups, result.faults)
+  claim has_one_row_per_line(result.groups)
 
   // The groups are gathered from all of the file's lines.
   claim before lines.read(bytes, _) { bytes == file }
