@@ -24,7 +24,10 @@ pub fn validate(file: [u8], dictionary: Dictionary) -> Checked {
     }
   }
 
-  // A file that passes has no row to summarize from a borehole that it doesn't have.
+  // A file that passes has a borehole.
+  claim if result.faults.is_empty() { rows_of(result.groups, "LOCA").size > 0 }
+
+  // It has no row to summarize from a borehole that it doesn't have.
   claim if result.faults.is_empty() { are_shown_rows_in_boreholes(result.groups, dictionary) }
 
   // Nor has it a depth below a borehole's end, or one above that isn't in exactly one layer.
