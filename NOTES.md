@@ -23,6 +23,7 @@ None.
     borehole's. So no fault on one of its own rows is missing.
 13. A file with a fault anywhere never passes, whichever borehole is asked for.
 14. Without `--borehole`, the report is of the whole file, and that option has no part in it.
+15. A file that passes has a borehole.
 
 ## Other rules
 - A plain number is an optional minus sign and digits, with digits on both sides of any point. So
@@ -49,6 +50,8 @@ None.
 - A second HEADING line below a row starts a group that has lost its GROUP line. Above the first
   row it's a fault in the header, and the first HEADING line names the columns.
 - A group that the dictionary doesn't name is a fault.
+- Only an empty or blank file gets `it has no groups`. One with text but no GROUP line gets
+  `it has no LOCA group`. A LOCA group with no rows gets neither, since it lacks a DATA line.
 - The standard dictionary stays out, and so do its rules about particular groups: that PROJ, TRAN,
   UNIT, TYPE and ABBR are there, and that they list what's used.
 - A line of no known kind counts as a row under "Rows in no known group" too, so stray text above

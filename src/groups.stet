@@ -74,6 +74,7 @@ pub fn gather(lines: [Line], edit faults: List<Fault>) -> Groups {
   claim (old faults).is_prefix_of(faults)
   claim are_rows_complete_or_faulty(result, faults)
   claim has_one_row_per_line(result)
+  claim if faults.is_empty() { result.size > 0 and do_all_have_rows(result) }
   spec expected = split_blocks(lines)
 
   // A group has a row for each line of data in the blocks with its name, in order, and no others.
@@ -96,6 +97,8 @@ pub fn gather(lines: [Line], edit faults: List<Fault>) -> Groups {
   blocks = split_blocks(lines)
   for index, block in blocks {
     invariant every later in blocks { are_misquotes_reported(later, faults) }
+    invariant index == 0 or groups.size > 0
+    invariant if faults.is_empty() { do_all_have_rows(groups) }
     invariant every name: Text {
       lines_of(rows_of(groups, name)) == data_lines(blocks[..index], name)
     }
@@ -166,6 +169,8 @@ fn add_block(edit groups: Groups, block: [Line], edit faults: List<Fault>) {
   proved require are_misquotes_reported(block, faults), are_rows_complete_or_faulty(groups, faults)
   claim (old faults).is_prefix_of(faults)
   claim are_rows_complete_or_faulty(groups, faults)
+  claim groups.size > 0
+  claim if faults.is_empty() and do_all_have_rows(old groups) { do_all_have_rows(groups) }
   claim every name: Text {
     lines_of(rows_of(groups, name))
       == lines_of(rows_of(old groups, name)) + data_lines_in(block, name)
@@ -203,6 +208,8 @@ fn read_block(block: [Line], edit faults: List<Fault>) -> (Frozen<Header>, List<
   claim if word_on(block[0]) == "GROUP" {
     every row in result.1 { is_faulty(row, faults) or has_typed_values(row) }
   }
+
+  claim if word_on(block[0]) == "GROUP" and faults.is_empty() { result.1.size > 0 }
 
   check_order(block, edit faults)
   check_widths(block, edit faults)
@@ -267,7 +274,8 @@ fn check_order(block: [Line], edit faults: List<Fault>) {
   require block.size > 0
   claim (old faults).is_prefix_of(faults)
   claim if word_on(block[0]) == "GROUP" {
-    has_fault_at(faults, block[0].number) or has_line(block, "HEADING") and has_line(block, "TYPE")
+    has_fault_at(faults, block[0].number)
+      or every wanted in Descriptor.all { has_line(block, wanted.word) }
   }
 
   claim every line in block {
@@ -276,7 +284,11 @@ fn check_order(block: [Line], edit faults: List<Fault>) {
 
   // Without a GROUP line, the block may only be stray text, for which one fault is enough.
   is_group = descriptor_of(block[0]) == :group
-  for wanted in Descriptor.all {
+  for index, wanted in Descriptor.all {
+    invariant if is_group and not has_fault_at(faults, block[0].number) {
+      every done in Descriptor.all[..index] { has_line(block, done.word) }
+    }
+
     if is_group and first_line(block, wanted) is none {
       faults.push(Fault { line: block[0].number, message: "the group has no {wanted.word} line" })
     }
@@ -434,6 +446,10 @@ pub spec fn are_rows_complete_or_faulty(groups: Groups, faults: [Fault]) -> Bool
       is_faulty(row, faults) or name != "" and is_complete(row, group)
     }
   }
+}
+
+pub spec fn do_all_have_rows(groups: Groups) -> Bool {
+  every _, group in groups { group.rows.size > 0 }
 }
 
 // No line is read in two ways, so it can't be the row of two boreholes.

@@ -83,6 +83,10 @@ fn expected_faults(site: Site) -> List<Found> {
   faults.sorted_by(fault => (fault.line, Int(fault.problem)))
 }
 
+fn expected_file_faults(site: Site) -> List<Text> {
+  if site.blocks.any(block => block.name == "LOCA") { [] } else { ["file: it has no LOCA group"] }
+}
+
 // Returns none for a record that matches no borehole.
 fn borehole_of(site: Site, record: Record) -> Text? {
   key = (try rule_for(site, "LOCA")).key
@@ -194,17 +198,19 @@ fn expect_report_matches(site: Site, id: Str? = none) {
   expect found.map(fault => fault.line).is_sorted()
   expect found.sorted_by(fault => (fault.line, Int(fault.problem))) == listed
 
+  of_file = expected_file_faults(site)
+  total = of_file.size + faults.size
   rest =
     printed.lines().filter(line => line != "" and line != "Faults" and read_fault(line) is none)
   expect rest[..rest.size - 2].map(line => with_single_spaces(line))
-    == expected_summary(site, faults, id).map(line => with_single_spaces(line))
+    == (of_file + expected_summary(site, faults, id)).map(line => with_single_spaces(line))
   expect rest[rest.size - 1]
-    == if faults.is_empty() {
+    == if total == 0 {
       "No faults found."
     } else if id is none {
-      "{faults.size.with_noun("fault")} found."
+      "{total.with_noun("fault")} found."
     } else {
-      "{faults.size.with_noun("fault")} found, {listed.size} listed."
+      "{total.with_noun("fault")} found, {of_file.size + listed.size} listed."
     }
 }
 

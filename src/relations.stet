@@ -1,5 +1,5 @@
 // The checks that need the dictionary. They run once the whole file has been read.
-import ./dictionary { Dictionary }
+import ./dictionary { Dictionary, borehole_group }
 import ./faults { Fault, has_fault_at }
 import ./groups { Group, Groups, Row, rows_of }
 import ./keys { rows_match }
@@ -9,7 +9,15 @@ pub fn check_all(groups: Groups, dictionary: Dictionary) -> List<Fault> {
     has_fault_at(result, line) == is_unmatched_at(groups, dictionary, line)
   }
 
+  claim if result.is_empty() { groups.is_empty() or groups.has(borehole_group) }
+
   var faults = List<Fault>()
+
+  // A file with no groups at all has a fault for that instead.
+  if not groups.is_empty() and not groups.has(borehole_group) {
+    faults.push(Fault { line: none, message: "it has no {borehole_group} group" })
+  }
+
   for name, group in groups {
     invariant every line: Int {
       has_fault_at(faults, line) == any done, checked in groups {

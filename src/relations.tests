@@ -76,8 +76,10 @@ test "a missing key heading is a fault, and the rest of the key makes no duplica
 }
 
 test "a group that isn't in the dictionary is a fault" {
-  expect faults_in(header("GEOI", "LOCA_ID") + "DATA|BH1")
-    == ["line 1: GEOI isn't in the dictionary, so its rows aren't matched or summarized"]
+  expect faults_in(header("GEOI", "LOCA_ID") + "DATA|BH1") == [
+    "file: it has no LOCA group",
+    "line 1: GEOI isn't in the dictionary, so its rows aren't matched or summarized",
+  ]
 }
 
 const boreholes = header("LOCA", "LOCA_ID") + "DATA|BH1\nDATA|BH2\n"

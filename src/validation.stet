@@ -4,8 +4,8 @@ import ./depth_checks { are_all_usable, are_overlaps_faulty, fit_boreholes, is_c
 import ./dictionary { Dictionary, borehole_group, leads_to_boreholes }
 import ./faults { Fault, has_fault_at, in_line_order }
 import ./groups {
-  Group, Groups, Row, has_one_row_per_line, is_complete, are_rows_complete_or_faulty, is_faulty,
-  rows_of,
+  Group, Groups, Row, do_all_have_rows, has_one_row_per_line, is_complete,
+  are_rows_complete_or_faulty, is_faulty, rows_of,
 }
 import ./keys { rows_match }
 import ./lines
@@ -73,6 +73,7 @@ pub fn validate(file: [u8], dictionary: Dictionary) -> Checked {
 fn check_syntax(file: [u8]) -> Checked {
   claim are_rows_complete_or_faulty(result.groups, result.faults)
   claim has_one_row_per_line(result.groups)
+  claim if result.faults.is_empty() { result.groups.size > 0 and do_all_have_rows(result.groups) }
 
   // The groups are gathered from all of the file's lines.
   claim before lines.read(bytes, _) { bytes == file }

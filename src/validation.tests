@@ -41,3 +41,12 @@ test "a loosely written number passes only under a type that fixes no format" {
     `line 9: LOCA_MC "1.2." isn't a number`,
   ]
 }
+
+test "a file with no borehole is told why, once" {
+  expect faults_in(each("", "\n\n")) == ["file: it has no groups"]
+  expect faults_in(loca) == ["line 1: the group has no DATA line"]
+  expect faults_in("DATA|BH1") == [
+    "file: it has no LOCA group",
+    "line 1: a GROUP line is missing here, so the rows below are in no group",
+  ]
+}
