@@ -55,6 +55,10 @@ fn record_problems(site: Site, block: Block, record: Record) -> List<Problem> {
   }
 
   rule = rule_for(site, block.name) else return problems
+  for heading, value in record.values {
+    if rule.key.has(heading) and sites.padded_keys.has(value) { problems.push(:padded_key) }
+  }
+
   if records_of(site, rule.name).count(other => agree(record, other, rule.key)) > 1 {
     problems.push(:duplicate)
   }
@@ -235,6 +239,6 @@ test "each borehole's report matches the model, and any other ID is refused" (se
   var rng = random.new(seed)
   for damage_rate in [0.0, 0.25] {
     site = sites.draw(edit rng, damage_rate)
-    for id in ["A", "AA", "a", ""] { expect_report_matches(site, id) }
+    for id in ["A", "AA", "a", "", "A "] { expect_report_matches(site, id) }
   }
 }

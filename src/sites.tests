@@ -7,6 +7,7 @@ pub data Rule { name: Text, parent: Text?, key: List<Text>, shown: List<Text> }
 // A fault's message is recognized by these words.
 pub table Problem | words: Str {
   bad_value       | "\" isn't "
+  padded_key      | "begins or ends with a space"
   duplicate       | "duplicate of line"
   orphan          | "no parent"
   no_heading      | "has no heading"
@@ -84,6 +85,10 @@ const value_headings: List<Text> = ["DEPTH", "RESULT"]
 
 // Some of these would match if a key's fields were joined. The first is the commonest.
 const key_values: List<Text> = ["A", "A", "A", "AA", "a", ""]
+
+// These are rarer. Only the first list's begin or end with a space.
+pub const padded_keys: List<Text> = ["A ", " A", " A ", " "]
+const other_spaced_keys: List<Text> = ["A A", "A\u{A0}"]
 
 fn pick(edit rng: Rng, items: [Text]) -> Text { items[rng.below(items.size)] }
 
@@ -261,7 +266,11 @@ fn Site.add_line(edit self, edit rng: Rng, fields: [Text], problem: Problem?) {
 
 // Most values fit their type, so that a row often has one fault or none.
 fn draw_value(edit rng: Rng, field: Field) -> Text {
-  if key_headings.has(field.heading) { return pick(edit rng, key_values) }
+  if key_headings.has(field.heading) {
+    if rng.chance(0.1) { return pick(edit rng, padded_keys + other_spaced_keys) }
+    return pick(edit rng, key_values)
+  }
+
   must_fit = rng.chance(0.7)
   readings = Reading.all.filter(reading => not must_fit or reading.is_allowed_by(field.code))
   pick(edit rng, readings.map(reading => "{reading.text}") + [""])

@@ -99,7 +99,7 @@ spec fn is_sound(groups: Groups, dictionary: Dictionary, name: Str, index: Int) 
   row = rows.get(index) else return false
   entry = dictionary.entries.get(name) else return false
   has_valid_values(row)
-    and (every heading in entry.key { row.value(heading) is not none })
+    and (every heading in entry.key { row.value(heading) is some(value) and is_unpadded(value) })
     and (every other in 0..rows.size {
       other == index or not rows_match(row, rows[other], entry.key)
     })
@@ -109,6 +109,11 @@ spec fn is_sound(groups: Groups, dictionary: Dictionary, name: Str, index: Int) 
           rows_match(row, candidate, parent_entry.key)
         }
     }
+}
+
+// A space at either end can't be seen, so two keys that differ only by one would look the same.
+spec fn is_unpadded(value: [u8]) -> Bool {
+  value.size == 0 or value[0] != ' ' and value[value.size - 1] != ' '
 }
 
 spec fn has_valid_values(row: Row) -> Bool {
