@@ -35,8 +35,8 @@ fn refusal_of(shorthand: Str, id: Str, text: Str = dictionary_text) -> Text? {
 test "a row's faults are left out only if it has another borehole's ID, as written" {
   rows = "DATA|a|BH1\nDATA|b|BH10\nDATA|c|bh1\nDATA|d|BH1 \nDATA|e|TP 1\nDATA|BH1|"
   file = ags(loca + header("SAMP") + rows)
-  expect listed_lines(file, "BH1") == [11, 12, 12, 13, 13, 14, 14, 16, 16]
-  expect listed_lines(file, "TP 1") == [12, 12, 13, 13, 14, 14, 15, 16, 16]
+  expect listed_lines(file, "BH1") == [11, 12, 12, 13, 13, 14, 14, 14, 16, 16]
+  expect listed_lines(file, "TP 1") == [12, 12, 13, 13, 14, 14, 14, 15, 16, 16]
 }
 
 test "a lab test whose sample is missing has all its faults listed" {

@@ -43,6 +43,7 @@ fn check_group(groups: Groups, dictionary: Dictionary, name: Str, group: Group) 
   }
 
   var faults = heading_faults(group, entry.key, "its key")
+  faults.append(padding_faults(group.rows, entry.key))
   faults.append(duplicate_faults(group.rows, entry.key))
   if entry.parent is some(parent) {
     link = dictionary.entry(parent).key
@@ -65,6 +66,24 @@ fn heading_faults(group: Group, headings: [Text], purpose: Str) -> List<Fault> {
       if not header.columns.any(column => column.heading == heading) {
         message = "the group has no heading {heading}, which is part of {purpose}"
         faults.push(Fault { line: header.line, message })
+      }
+    }
+  }
+
+  faults
+}
+
+fn padding_faults(rows: [Row], key: [Text]) -> List<Fault> {
+  claim every line: Int {
+    has_fault_at(result, line) == has_padded_key_at(rows, key, line)
+  }
+
+  var faults = List<Fault>()
+  for row in rows {
+    for heading in key {
+      if row.value(heading) is some(value) and (value.starts_with(" ") or value.ends_with(" ")) {
+        message = "{heading} \"{value}\" begins or ends with a space"
+        faults.push(Fault { line: row.line, message })
       }
     }
   }
@@ -137,6 +156,7 @@ spec fn breaks_entry_at(
   entry = dictionary.entries.get(name)
     else return any header in group.headers { header.line == line }
   lacks_heading_at(group, entry.key, line)
+    or has_padded_key_at(group.rows, entry.key, line)
     or has_duplicate_at(group.rows, entry.key, line)
     or entry.parent is some(parent)
       and dictionary.entries.get(parent) is some(parent_entry)
@@ -148,6 +168,15 @@ spec fn lacks_heading_at(group: Group, headings: [Text], line: Int) -> Bool {
   any header in group.headers {
     header.line == line and any heading in headings {
       every column in header.columns { column.heading != heading }
+    }
+  }
+}
+
+spec fn has_padded_key_at(rows: [Row], key: [Text], line: Int) -> Bool {
+  any row in rows {
+    row.line == line and any heading in key {
+      row.value(heading) is some(value)
+        and (value.bytes.first() == ' ' or value.bytes.last() == ' ')
     }
   }
 }

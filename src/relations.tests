@@ -50,6 +50,20 @@ test "key fields are compared as written" {
   expect faults_in_samples("DATA|BH1|1.0|\nDATA|BH1|1.00|\nDATA|BH1|a|\nDATA|BH1|A|").is_empty()
 }
 
+test "a row of the wrong width has its key checked for spaces" {
+  expect faults_in_samples("DATA|BH1|1 ") == [
+    "line 5: the line has 2 values for 3 headings",
+    `line 5: SAMP_REF "1 " begins or ends with a space`,
+  ]
+}
+
+test "spaces are reported in the key's order, and not the columns'" {
+  expect faults_in(header("LOCA", "B|A") + "DATA| b|a ", "group LOCA\nkey A B")
+    == [`line 5: A "a " begins or ends with a space`, `line 5: B " b" begins or ends with a space`]
+}
+
+test "a tab isn't a space" { expect faults_in_samples("DATA|BH1|\t1\t|") == [] }
+
 test "empty key fields match each other, but missing ones don't" {
   expect faults_in_samples("DATA|BH1||a\nDATA|BH1||b").count(fault => fault.contains("duplicate"))
     == 2
