@@ -519,3 +519,68 @@ test "faults in a header and in the whole file are listed" with scenarios {
     """
   expect_run(ags(file).replace("\r\n", "\n"), "-b BH1", CommandResult { exit_code: 1, stdout })
 }
+
+const beyond_ascii = """
+  GROUP|LOCA
+  HEADING|LOCA_ID|LOCA_FDEP
+  UNIT||m
+  TYPE|ID|2DP
+  DATA|BH1|12.00
+  DATA|BHÅ|6.50
+
+  GROUP|GEOL
+  HEADING|LOCA_ID|GEOL_TOP|GEOL_BASE|GEOL_DESC
+  UNIT||m|m|
+  TYPE|ID|2DP|2DP|X
+  DATA|BH1|0.00|12.00|CHALK dipping 5°
+  DATA|BHÅ|0.00|6.50|SAND
+  """
+
+test "an ID is found however it, or another character, was saved" with scenarios {
+  utf8 = ags(beyond_ascii).into_bytes()
+  file = each(
+    utf8,
+    utf8.replace("°", [0xB0]),
+    utf8.replace(`Å","6.50`, concat([[0xC5], `","6.50`])),
+    utf8.replace("°", [0xB0]).replace("Å", [0xC5]),
+  )
+  stdout = """
+    Faults
+      line 6: character 11 isn't ASCII
+      line 13: character 11 isn't ASCII
+
+    Borehole BHÅ
+      Location
+        Line  Depth
+    !      6  6.50 m  FAULTY
+      Soil layers
+        Line  Top     Base
+    !     13  0.00 m  6.50 m  FAULTY
+      Samples: none
+
+    {not_checked}
+    3 faults found, 2 listed.
+
+    """
+  expect_run(file, "-b BHÅ", CommandResult { exit_code: 1, stdout })
+}
+
+test "an ID is found in a file that's cut in the middle of a character" with scenarios {
+  file = concat([ags(beyond_ascii).cut_text("°").0, "°".bytes[..1]])
+  stdout = """
+    Faults
+      line 6: character 11 isn't ASCII
+
+    Borehole BHÅ
+      Location
+        Line  Depth
+    !      6  6.50 m  FAULTY
+      Soil layers: none
+      Samples: none
+
+    {not_checked}
+    4 faults found, 1 listed.
+
+    """
+  expect_run(file, "-b BHÅ", CommandResult { exit_code: 1, stdout })
+}

@@ -158,3 +158,29 @@ test "a key's spaces come after a line's faults of type, and before the rest" wi
     """
   expect_run(ags(file), "", CommandResult { exit_code: 1, stdout })
 }
+
+test "a stray byte doesn't garble a borehole's name" with scenarios {
+  file = """
+    GROUP|LOCA
+    HEADING|LOCA_ID|LOCA_FDEP|LOCA_REM
+    UNIT||m|
+    TYPE|ID|2DP|X
+    DATA|BHÅ|6.50|Inclined at 5°
+    """
+  stdout = """
+    Faults
+      line 5: character 11 isn't ASCII
+
+    Borehole BHÅ
+      Location
+        Line  Depth
+    !      5  6.50 m  FAULTY
+      Soil layers: none
+      Samples: none
+
+    {not_checked}
+    1 fault found.
+
+    """
+  expect_run(ags(file).bytes.replace("°", [0xB0]), "", CommandResult { exit_code: 1, stdout })
+}
