@@ -72,6 +72,64 @@ test "bytes that aren't UTF-8 stay different from each other" {
   expect fields_of(['"', 0xE8, '"', ',', '"', 0xE9, '"']) == ["è", "é"]
 }
 
+// Values are built from these. Side by side, some of the broken ones make a whole character.
+const fragments: List<List<u8>> = [
+  ['A'],
+  [','],
+  ['"'],
+  [0xC3, 0x85],              // Å in UTF-8
+  [0xC5],                    // Å in Latin-1
+  [0xB0],                    // ° in Latin-1
+  [0xC3],                    // the start of a character
+  [0xE2, 0x82, 0xAC],        // €
+  [0xE2, 0x82],              // € cut short
+  [0xF0, 0x9F, 0xAA, 0xA8],  // a character of four bytes
+  [0xF0, 0x9F, 0xAA],        // the same, cut short
+  [0xEF, 0xBB, 0xBF],        // a byte-order mark
+  [0xC0, 0xA2],              // a quote in too many bytes
+  [0xED, 0xA0, 0x80],        // a surrogate
+  [0xF4, 0x90, 0x80, 0x80],  // past the last character
+  [0xFF],
+]
+
+fn value_from(picks: [u8]) -> List<u8> {
+  picks.flat_map(pick => fragments[Int(pick) % fragments.size])
+}
+
+fn quoted(value: [u8]) -> List<u8> { concat([`"`, value.replace(`"`, `""`), `"`]) }
+
+// Takes the longest start that's valid UTF-8, or else one byte as Latin-1, and goes on from there.
+fn expected_reading(value: [u8]) -> Text {
+  if value.is_empty() { return "" }
+  for size in reverse 1..=value.size {
+    if value[..size].utf8() is some(text) { return text + expected_reading(value[size..]) }
+  }
+
+  Text.from_latin1(value[..1]) + expected_reading(value[1..])
+}
+
+test "valid UTF-8 reads as UTF-8 wherever it is, and any other byte as Latin-1" {
+  for first in fragments {
+    for second in fragments {
+      for third in fragments {
+        value = first + second + third
+        expect fields_of(quoted(value)) == [expected_reading(value)]
+        expect faults_in(concat([quoted(value), "\r\n"])).is_empty() == value.is_ascii()
+      }
+    }
+  }
+}
+
+test "a value reads as it would alone, whatever bytes the others have" (
+  picks: List<(List<u8>, List<u8>)>,
+) {
+  rows = picks.map(((left, right)) => (quoted(value_from(left)), quoted(value_from(right))))
+  file = rows.flat_map(((left, right)) => concat([left, ",", right, "\r\n"]))
+  var found = List<Fault>()
+  expect read(file, edit found).map(line => line.fields)
+    == rows.map(((left, right)) => fields_of(left) + fields_of(right))
+}
+
 test "every short line has a fault unless it's exactly what its fields would be written as" {
   var texts: List<Text> = [""]
   for _ in 0..6 {
