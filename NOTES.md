@@ -24,6 +24,7 @@ None.
 13. A file with a fault anywhere never passes, whichever borehole is asked for.
 14. Without `--borehole`, the report is of the whole file, and that option has no part in it.
 15. A file that passes has a borehole, and no key field that begins or ends with a space.
+16. How a value reads never depends on the bytes in another value.
 
 ## Other rules
 - A plain number is an optional minus sign and digits, with digits on both sides of any point. So
@@ -38,6 +39,8 @@ None.
   part. A time's unit may end with a zone, such as `Z(+hh:mm)`, and then its values need `Z` or an
   offset. T needs `hh:mm:ss`, `hh:mm` or `mm:ss`. YN takes either case.
 - Keys match as written, with case and spaces, so `1.0`, `1.00` and `01.00` all differ.
+- Keys are compared as characters and not as bytes, so rows whose keys differ only in how `Å` was
+  saved are duplicates. The dictionary has to be UTF-8.
 - Only the group's own key is checked for a space at either end, even in a row of the wrong width.
   A tab there is allowed. If a key heading is repeated, its first column is the key field.
 - An empty key field is a value, and matches only another empty one. A row that's cut short before a

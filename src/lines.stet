@@ -55,16 +55,28 @@ fn number_lines(texts: [Str], edit faults: List<Fault>) -> List<Line> {
   lines
 }
 
-// Only ASCII is allowed, but the rest has to be read too. Latin-1 keeps different bytes different,
-// where replacing them would make different keys match.
 fn decode(file: [u8], edit faults: List<Fault>) -> Text {
   after_mark = file.strip_prefix([0xEF, 0xBB, 0xBF])
   if after_mark is not none {
     faults.push(Fault { line: none, message: "it starts with a byte-order mark" })
   }
 
-  content = after_mark else file
-  if content.utf8() is some(text) { text } else { Text.from_latin1(content) }
+  read_characters(after_mark else file)
+}
+
+// Only ASCII is allowed, but the rest has to be read too. A byte that isn't part of a UTF-8
+// character is read as Latin-1, since replacing such bytes would make different keys match.
+fn read_characters(bytes: [u8]) -> Text {
+  if bytes.utf8() is some(text) { return text }  // This is only for speed.
+
+  var text = "", at = 0
+  while at < bytes.size {
+    (character, size) = bytes.decode_char(at) else (Char(bytes[at]), 1)
+    text.push_char(character)
+    at += size
+  }
+
+  text
 }
 
 // An editor changes every line ending at once, so LF throughout is one fault for the whole file.

@@ -54,3 +54,6 @@ expect_report "two unknown groups by turns" "$size" '
 
 expect_report "one line of stray quotes" 1 '
   header("LOCA"); wide("DATA", "6\" casing %d", "")'
+
+expect_report "UTF-8 and a stray byte on every row" "$size" '
+  header("LOCA"); for (i = 0; i < size; i++) line("DATA|BH\303\205" i "\260")'
