@@ -1,4 +1,5 @@
 // Runs the real main with --borehole, and compares all that it prints.
+import system
 import server/scenarios { CommandResult }
 import ./helpers { ags }
 import ./runs { expect_run, not_checked }
@@ -562,7 +563,10 @@ test "an ID is found however it, or another character, was saved" with scenarios
     3 faults found, 2 listed.
 
     """
-  expect_run(file, "-b BHÅ", CommandResult { exit_code: 1, stdout })
+
+  // A script may have saved the ID as Latin-1, or taken it from the file.
+  id = each("BHÅ", system.decode_file_name(['B', 'H', 0xC5]))
+  expect_run(file, "-b {id}", CommandResult { exit_code: 1, stdout })
 }
 
 test "an ID is found in a file that's cut in the middle of a character" with scenarios {
