@@ -40,7 +40,8 @@ None.
   offset. T needs `hh:mm:ss`, `hh:mm` or `mm:ss`. YN takes either case.
 - Keys match as written, with case and spaces, so `1.0`, `1.00` and `01.00` all differ.
 - Keys are compared as characters and not as bytes, so rows whose keys differ only in how `Å` was
-  saved are duplicates. The dictionary has to be UTF-8.
+  saved are duplicates. The ID after `--borehole` is read as the file is, but a dictionary that isn't
+  UTF-8 is refused.
 - Only the group's own key is checked for a space at either end, even in a row of the wrong width.
   A tab there is allowed. If a key heading is repeated, its first column is the key field.
 - An empty key field is a value, and matches only another empty one. A row that's cut short before a

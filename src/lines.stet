@@ -66,7 +66,9 @@ fn decode(file: [u8], edit faults: List<Fault>) -> Text {
 
 // Only ASCII is allowed, but the rest has to be read too. A byte that isn't part of a UTF-8
 // character is read as Latin-1, since replacing such bytes would make different keys match.
-fn read_characters(bytes: [u8]) -> Text {
+pub fn read_characters(bytes: [u8]) -> Text {
+  claim if bytes.utf8() is some(text) { result == text }
+
   if bytes.utf8() is some(text) { return text }  // This is only for speed.
 
   var text = "", at = 0

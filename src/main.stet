@@ -7,6 +7,7 @@ import io
 import system
 import ./boreholes
 import ./dictionary { Mistake }
+import ./lines
 import ./report
 import ./validation
 
@@ -30,6 +31,9 @@ fn report_error(exit_code: u8, message: Str) -> u8 {
   io.report(exit_code, "agscheck: {system.unquoted_line(message)}")
 }
 
+// An ID is read as the file's values are, so that the same bytes always match.
+fn read_id(typed: Str) -> Text { lines.read_characters(system.raw_name_bytes(typed)) }
+
 fn main() -> u8 {
   // The report is of the file that was checked, and the exit code is 0 only if that has no faults.
   claim before report.write(checked, rules, _) {
@@ -44,12 +48,12 @@ fn main() -> u8 {
 
   // The report is cut down just as the command line asks, and only to a borehole that's there.
   claim before report.write(_, _, id) {
-    (any cli.read<Options>(_) returned given { given.borehole == id })
+    (any cli.read<Options>(_) returned given { given.borehole.map(typed => read_id(typed)) == id })
       and (id is none or boreholes.refusal returned none)
   }
 
   claim before boreholes.refusal(groups, rules, id) {
-    (any cli.read<Options>(_) returned given { given.borehole == id })
+    (any cli.read<Options>(_) returned given { given.borehole.map(typed => read_id(typed)) == id })
       and any validation.validate(_, used) returned found {
         identical(found.groups, groups) and identical(used, rules)
       }
@@ -83,12 +87,13 @@ fn main() -> u8 {
 
   file = io.read(options.file.path()) catch e { return report_error(exit_not_checked, "{e}") }
   checked = validation.validate(file, rules)
-  if options.borehole is some(id) and boreholes.refusal(checked.groups, rules, id) is some(reason) {
+  borehole = options.borehole.map(typed => read_id(typed))
+  if borehole is some(id) and boreholes.refusal(checked.groups, rules, id) is some(reason) {
     return report_error(exit_not_checked, reason)
   }
 
   prove io.printed() == "".bytes
-  io.with_stdout(add => add(report.write(checked, rules, options.borehole))) catch e {
+  io.with_stdout(add => add(report.write(checked, rules, borehole))) catch e {
     return report_error(exit_output_lost, "the report is incomplete: {e}")
   }
 
