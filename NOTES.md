@@ -76,7 +76,5 @@ None.
 - A row that's cut short before its borehole's key is in no borehole, so it hides no gap.
 - A layer with no thickness overlaps one that it's strictly inside, and splits a gap in two.
 - A row is compared with its own parent only, even if that has no depths and the next one up does.
-- `--borehole` keeps "Rows in no known group" whole, by rules 7 and 8, since any of those rows may
-  be the borehole's.
 - Under `--borehole`, a row can be another borehole's even if it's damaged, or its group doesn't
   descend from LOCA. One that's cut short before the ID, or is of no known kind, is no borehole's.

@@ -60,16 +60,17 @@ read as one group with a doubled header. The rows are then faulty rows of the up
 dictionary names that group they aren't left out, so a borehole can still read a plain `none`.
 
 ## One borehole
-With `--borehole ID`, or `-b ID`, the whole file is still checked, but the report is cut down to that
-borehole.
+With `--borehole ID`, or `-b ID`, the whole file is still checked, but the report leaves out what is
+another borehole's.
 
     tmp/main --dictionary examples/site.dict --borehole BH1 examples/faulty.ags
 
-- A row is the borehole's if the dictionary names its group, shown or not, and the row has ID under
-  LOCA's key heading, as written, with case and spaces.
-- "Faults" lists only the faults on those rows' own lines. One in a header or in the whole file is
-  counted but not listed, so run without the option to read it. A faulty header still marks its rows.
-- The summary has that borehole alone, and any "Rows in no known group", which may be its own.
+- A row is another borehole's if the dictionary names its group, shown or not, and under LOCA's key
+  heading it has a different ID, which some LOCA row has. IDs match as written, with case and spaces.
+- "Faults" lists every fault but those on such rows. That includes the faults of the whole file, of
+  every header, and of rows that name no known borehole, such as PROJ's.
+- The summary has that borehole's section, and then "Rows that match no borehole" and "Rows in no
+  known group" whole, since any of those rows may be its own.
 - The last line counts the whole file's faults and then those listed, as in
   `4 faults found, 3 listed.` If the file has none, it's `No faults found.`
 - The exit code is the whole file's, so it's 1 even if every fault is in another borehole.
@@ -110,7 +111,12 @@ shown.
 ## What it checks
 - **Syntax:** ASCII, CR LF, quotes and commas, the order of GROUP, HEADING, UNIT, TYPE and DATA
   lines, the number of fields, and the length and characters of names.
-- **Keys and parents,** compared as written, in any order of rows, columns and groups.
+  A character that isn't ASCII is a fault, but it's still read: whatever is valid UTF-8 as UTF-8, and
+  each other byte as Latin-1. So `Å` matches `Å`, however each was saved.
+- **Boreholes:** the file has to have a LOCA group.
+- **Keys and parents,** compared as written, in any order of rows, columns and groups. A key field
+  may be empty or have a space inside it, but may not begin or end with one. On one line, those faults
+  come in the key's order, after the faults of syntax and type, and before the rest.
 - **Data types:** nDP, nSF, nSCI, U, DT, T, DMS and YN. MC only has to be a number. X, XN, ID, PA,
   PT, PU and RL take any text, and any value may be empty. `0.0120` is 3SF and 4DP, `5` isn't 2SF,
   and `1200` passes as 2SF, 3SF or 4SF. `.5`, `5.` and `+5` are numbers only under U and MC.
@@ -136,6 +142,10 @@ shown.
 fields are required, the order of headings or their prefixes, pick lists (ABBR, UNIT and TYPE),
 record links or the FILE folder, and a file that passes here may still fail a client's full check.
 
+**A file that's cut short can still pass.** If it's cut at the end of a line, anywhere after its first
+borehole, it can't always be told from a whole one. Any later rows and groups are then missing with no
+fault, so check the summary against what was drilled.
+
 The whole file is held in memory. One of 4 million rows (115 MB) took 6 seconds and 1.4 GB. One of
 4 million layers (136 MB) took 10 seconds and 2.3 GB with its depths checked. The report is held
 too, and one very long value can widen every row of its table.
@@ -145,16 +155,17 @@ These hold for any file and any dictionary that's accepted. The proofs start fro
 as they're split into fields, and from the dictionary as it's read.
 
 - **A row with no fault is sound.** If neither its line nor its header has a fault, it has a value
-  for each column, and each value fits its column's type. It has all its key fields, and no other
-  row of its group matches it in all of them. If its group has a parent, one of that parent's rows
-  matches it on the parent's whole key. PROJ never counts as LOCA's parent.
-- **A file that passes has no stray rows.** If it has no faults, each row of a summarized group
-  matches one of its boreholes.
+  for each column, and each value fits its column's type. It has all its key fields, none of them
+  begins or ends with a space, and no other row of its group matches it in all of them. If its group
+  has a parent, one of that parent's rows matches it on the parent's whole key. PROJ never counts as
+  LOCA's parent.
+- **A file that passes has a borehole, and no stray rows.** If it has no faults, it has a LOCA row,
+  and each row of a summarized group matches one of its boreholes.
 - **No group descends from itself,** so rows can't vouch for each other as parents.
 - **No false alarms about values, keys or parents.** Syntax and depths aside, a row has a fault
-  exactly when a value doesn't fit its type, the row is a duplicate, or no parent row matches it. A
-  group has one exactly when it isn't in the dictionary, or lacks a heading of its own key or its
-  parent's.
+  exactly when a value doesn't fit its type, a key field begins or ends with a space, the row is a
+  duplicate, or no parent row matches it. A group has one exactly when it isn't in the dictionary, or
+  lacks a heading of its own key or its parent's.
 - **Precision.** A column has the type that its code on the TYPE line declares. nDP, nSF and nSCI
   accept exactly the numbers that are written with that precision, with no leading `+`, and with
   digits on both sides of any point. U and MC accept exactly an optional sign, then one or more
@@ -171,18 +182,19 @@ as they're split into fields, and from the dictionary as it's read.
 - **The depth checks only add faults.** Every fault that another check finds is kept as it is.
 - **No row of a group is lost.** Each DATA line becomes one row, with that line's values. The
   summary lists each row of a summarized group once, under the borehole that it matches, or else
-  among the rows that match none. `--borehole` prints just that borehole's part of it.
+  among the rows that match none. `--borehole` leaves out the other boreholes' sections, and nothing
+  else.
 - **Each row that's left out is counted once** under "Rows in no known group", and no row of a group
   that the dictionary names is. A group with no rows under a borehole reads a plain `none` exactly
   when no row was left out. A borehole can still read `none` if its only row has a damaged ID, since
-  that row goes under "Rows that match no borehole", which `--borehole` doesn't print.
+  that row goes under "Rows that match no borehole".
 - **A listed row is marked `!`** exactly when one of the file's faults is on its line or in its
   header, with or without `--borehole`.
 - **Without `--borehole`, every fault that's found is printed,** and counted in the last line.
-- **With `--borehole`, every fault on a row with that ID is printed,** and no other. They keep their
-  text and order, and the last line counts the file's faults and those listed. This doesn't cover a
-  fault in a header, or a row whose ID can't be read because the ID, its heading or the word DATA is
-  damaged. Those faults are only counted, so `0 listed` doesn't mean that the borehole is sound.
+- **With `--borehole`, a fault is left out exactly when it's on another borehole's row.** So every
+  fault on a row with that ID is printed. They keep their text and order, and the last line counts
+  the file's faults and those listed. A row whose ID is mistyped as that of another borehole in the
+  file counts as that one's.
 - **`--borehole` is refused** exactly when LOCA's key has several headings, or no LOCA row has the ID.
   Then there's no report, and the exit code is 2.
 - **A file with a fault never passes,** whichever borehole is asked for. Apart from `--help`, exit
@@ -194,9 +206,13 @@ as they're split into fields, and from the dictionary as it's read.
 Where the proofs stop, these are only tested:
 - Opening the files that the command names, reading the dictionary's text, and splitting the file
   into lines and fields.
+- How bytes are read as characters, in the file and in the ID after `--borehole`. That includes the
+  rule that how a value reads never depends on the bytes in another value.
 - That a sound dictionary is accepted, and that `parent PROJ` under LOCA is the only link ignored.
 - That each mistake in syntax is reported, and that sound syntax never is. The proofs only show that
   a row which can't be checked has a fault.
+- That `it has no LOCA group` is given to just the right files. The proofs only show that a file with
+  no borehole fails.
 - That sound depths never get a fault, and that each bad one gets the right fault on the right line.
   The proofs only show that the file fails, and that overlapping layers are both faulty.
 - The check against a parent's depths, gaps in a borehole with no known end, and that the surface is
@@ -214,5 +230,5 @@ Where the proofs stop, these are only tested:
 No rule is left to a check at run time. The tests compare whole reports with two plain models. One
 of them draws the dictionary, the columns, their types and damage to the lines at random, and checks
 each borehole's report too. A third model gives the exact text and order of the depth faults. Other
-tests compare each unmarked row of a damaged file with that file's bytes, and run random files, and
-large ones of several shapes.
+tests compare each unmarked row of a damaged file with that file's bytes, look for each line of its
+report in some borehole's, and run random files, and large ones of several shapes.

@@ -1,6 +1,6 @@
 // What's wrong with a file. Every check adds to one list, which the report prints.
 
-// `line` counts from 1. It's none for a fault in the way that the whole file was saved.
+// `line` counts from 1. It's none for a fault of the whole file.
 pub data Fault { line: Int?, message: Text }
 
 pub fn Fault.describe(self) -> Text {
