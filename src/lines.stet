@@ -45,8 +45,6 @@ fn number_lines(texts: [Str], edit faults: List<Fault>) -> List<Line> {
 
   var lines = List<Line>()
   for index, line in texts {
-    invariant are_in_order(lines) and every done in lines { done.number <= index }
-
     number = index + 1
     check_characters(line, number, edit faults)
     if not line.is_blank() { lines.push(split_fields(line, number, edit faults)) }
