@@ -1,10 +1,8 @@
 // A slow, plain model of the depth checks. It compares every pair of a drawn file's records, by
 // their depths in centimeters, and shares no code with the program.
 import random { Rng }
-import ./dictionary
 import ./faults { Fault }
-import ./helpers { ags }
-import ./validation
+import ./helpers { ags, check_file }
 
 table Cell  | text: Str | cm: Int? {
   zero      | "0"       | 0
@@ -115,7 +113,7 @@ fn Site.reported(self, with_depths: Bool) -> List<Fault> {
     if with_depths { text.add("{use.setting} {use.headings}\n") }
   }
 
-  validation.validate(ags(@lines.join("\n")), dictionary.parse(text)).faults
+  check_file(ags(@lines.join("\n")), text).faults
 }
 
 fn column_problems(use: Use, units: Map<Text, Text>) -> List<Text> {

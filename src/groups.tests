@@ -9,14 +9,14 @@ fn groups_in(shorthand: Str) -> Groups {
   gather(splitting.read(ags(shorthand), edit found), edit found)
 }
 
-fn faults_in(shorthand: Str) -> List<Text> {
+fn syntax_faults(shorthand: Str) -> List<Text> {
   var found = List<Fault>()
   _ = gather(splitting.read(ags(shorthand), edit found), edit found)
   in_line_order(found).map(fault => fault.describe())
 }
 
 test "a group has its columns and rows" {
-  expect faults_in(loca).is_empty()
+  expect syntax_faults(loca).is_empty()
   row = groups_in(loca)["LOCA"].rows[0]
   expect row.line == 5 and row.values == ["BH1", "9.00"]
   expect row.header.lines == [1, 2, 3, 4]
@@ -24,10 +24,10 @@ test "a group has its columns and rows" {
     == ["LOCA_ID ", "LOCA_FDEP m"]
 }
 
-test "an empty file is a fault" { expect faults_in("\n") == ["file: it has no groups"] }
+test "an empty file is a fault" { expect syntax_faults("\n") == ["file: it has no groups"] }
 
 test "a group needs every kind of line" {
-  expect faults_in("GROUP|LOCA") == [
+  expect syntax_faults("GROUP|LOCA") == [
     "line 1: the group has no HEADING line",
     "line 1: the group has no UNIT line",
     "line 1: the group has no TYPE line",
@@ -36,53 +36,54 @@ test "a group needs every kind of line" {
 }
 
 test "header lines come once, in order" {
-  expect faults_in("GROUP|LOCA\nHEADING|LOCA_ID\nTYPE|ID\nUNIT|\nDATA|BH1")
+  expect syntax_faults("GROUP|LOCA\nHEADING|LOCA_ID\nTYPE|ID\nUNIT|\nDATA|BH1")
     == ["line 4: a UNIT line can't follow the group's TYPE line"]
-  expect faults_in(loca + "TYPE|ID|1DP")
+  expect syntax_faults(loca + "TYPE|ID|1DP")
     == ["line 6: a TYPE line can't follow the group's DATA line"]
-  expect faults_in(loca.replace("UNIT||m", "UNIT||m\nUNIT||ft"))
+  expect syntax_faults(loca.replace("UNIT||m", "UNIT||m\nUNIT||ft"))
     == ["line 4: a UNIT line can't follow the group's UNIT line"]
 }
 
 test "every line is as wide as the headings" {
-  expect faults_in(loca + "DATA|BH2\nDATA|BH3|1.00|x") == [
+  expect syntax_faults(loca + "DATA|BH2\nDATA|BH3|1.00|x") == [
     "line 6: the line has 1 value for 2 headings",
     "line 7: the line has 3 values for 2 headings",
   ]
 
   short_units = loca.replace("UNIT||m", "UNIT|m")
-  expect faults_in(short_units) == ["line 3: the line has 1 value for 2 headings"]
+  expect syntax_faults(short_units) == ["line 3: the line has 1 value for 2 headings"]
   expect groups_in(short_units)["LOCA"].headers[0].columns.all(column => column.unit == "")
 }
 
 test "names follow the format's rules" {
-  expect faults_in(loca.replace("|LOCA\n", "|Loca|x\n")) == [
+  expect syntax_faults(loca.replace("|LOCA\n", "|Loca|x\n")) == [
     "line 1: a GROUP line must have only a name",
     `line 1: group name "Loca" isn't 1 to 4 capital letters or digits`,
   ]
 
-  expect faults_in(loca.replace("LOCA_FDEP", "LOCA_DEPTH"))
+  expect syntax_faults(loca.replace("LOCA_FDEP", "LOCA_DEPTH"))
     == [`line 2: heading "LOCA_DEPTH" isn't 1 to 9 capital letters, digits or underscores`]
-  expect faults_in(loca.replace("LOCA_FDEP", "LOCA_ID")) == ["line 2: heading LOCA_ID is repeated"]
-  expect faults_in("GROUP|LOCA\nHEADING\nUNIT\nTYPE\nDATA")
+  expect syntax_faults(loca.replace("LOCA_FDEP", "LOCA_ID"))
+    == ["line 2: heading LOCA_ID is repeated"]
+  expect syntax_faults("GROUP|LOCA\nHEADING\nUNIT\nTYPE\nDATA")
     == ["line 2: the HEADING line has no headings"]
 }
 
 test "a repeated group is a fault, and keeps the rows of both" {
-  expect faults_in(loca + loca) == ["line 6: group LOCA is repeated from line 1"]
+  expect syntax_faults(loca + loca) == ["line 6: group LOCA is repeated from line 1"]
   expect groups_in(loca + loca)["LOCA"].rows.map(row => row.line) == [5, 10]
 }
 
 test "a line of no known kind is kept as a row without values" {
   file = loca + "DATTA|BH2|1.00"
-  expect faults_in(file)
+  expect syntax_faults(file)
     == ["line 6: the line doesn't start with GROUP, HEADING, UNIT, TYPE or DATA"]
   expect groups_in(file)["LOCA"].rows[1].values.is_empty()
 }
 
 test "rows whose GROUP line is missing don't join the group above" {
   file = loca + "\nHEADING|LOCA_ID|GEOL_TOP\nUNIT||m\nTYPE|ID|2DP\nDATA|BH1|0.00"
-  expect faults_in(file)
+  expect syntax_faults(file)
     == ["line 7: a GROUP line is missing here, so the rows below are in no group"]
   expect groups_in(file)["LOCA"].rows.size == 1
 }

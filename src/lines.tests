@@ -1,4 +1,4 @@
-fn faults_in(file: [u8]) -> List<Text> {
+fn line_faults(file: [u8]) -> List<Text> {
   var found = List<Fault>()
   _ = read(file, edit found)
   found.map(fault => fault.describe())
@@ -20,22 +20,22 @@ test "quoted fields read back as they were written" (first: List<Piece>, more: L
   values = ([first] + more).map(pieces => pieces.map(piece => piece.text).join(""))
   line = values.map(value => "\"{value.replace(`"`, `""`)}\"").join(",") + "\r\n"
   expect fields_of(line) == values
-  expect faults_in(line).is_empty()
+  expect line_faults(line).is_empty()
 }
 
 test "a line with no fault is just what its fields would be written as" (pieces: List<Piece>) {
   line = "\"{pieces.map(piece => piece.text).join("")}\"\r\n"
   rewritten = fields_of(line).map(value => "\"{value.replace(`"`, `""`)}\"").join(",") + "\r\n"
-  expect faults_in(line).is_empty() == (rewritten == line)
+  expect line_faults(line).is_empty() == (rewritten == line)
 }
 
 test "a misquoted line is reported once, and its fields are recovered" {
-  expect faults_in("DATA,BH1\r\n") == ["line 1: field 1 isn't in double quotes"]
+  expect line_faults("DATA,BH1\r\n") == ["line 1: field 1 isn't in double quotes"]
   expect fields_of("DATA,BH1") == ["DATA", "BH1"]
-  expect faults_in("\"DATA\",\r\n") == ["line 1: field 2 isn't in double quotes"]
-  expect faults_in("\"DATA\",\"BH1\r\n") == ["line 1: field 2 has no closing quote"]
+  expect line_faults("\"DATA\",\r\n") == ["line 1: field 2 isn't in double quotes"]
+  expect line_faults("\"DATA\",\"BH1\r\n") == ["line 1: field 2 has no closing quote"]
   expect fields_of(`"DATA","BH1`) == ["DATA", "BH1"]
-  expect faults_in(`"DATA","6" casing","x"` + "\r\n")
+  expect line_faults(`"DATA","6" casing","x"` + "\r\n")
     == ["line 1: field 2 has a quote that isn't doubled, or text after its closing quote"]
   expect fields_of(`"DATA","6" casing","x"`) == ["DATA", `6" casing`, "x"]
 }
@@ -48,24 +48,24 @@ test "blank lines are skipped, but counted" {
 
 test "LF throughout is one fault, and any other wrong ending is a fault on its line" {
   cut_short = "line 3: the line has no CR LF at its end, so the file may be cut short"
-  expect faults_in("\"a\"\r\n\"b\"\n\"c\"")
+  expect line_faults("\"a\"\r\n\"b\"\n\"c\"")
     == ["line 2: the line ends with LF, and not CR LF", cut_short]
-  expect faults_in("\"a\"\n\"b\"\n") == ["file: its lines end with LF, and not CR LF"]
-  expect faults_in("\"a\"\n\"b\"\n\"c\"")
+  expect line_faults("\"a\"\n\"b\"\n") == ["file: its lines end with LF, and not CR LF"]
+  expect line_faults("\"a\"\n\"b\"\n\"c\"")
     == ["file: its lines end with LF, and not CR LF", cut_short]
-  expect faults_in("").is_empty()
+  expect line_faults("").is_empty()
 }
 
 test "a byte-order mark is reported and skipped" {
   file = concat([[0xEF, 0xBB, 0xBF], "\"GROUP\"\r\n"])
-  expect faults_in(file) == ["file: it starts with a byte-order mark"]
+  expect line_faults(file) == ["file: it starts with a byte-order mark"]
   expect fields_of(file) == ["GROUP"]
 }
 
 test "only printable ASCII and tabs are allowed" {
-  expect faults_in("\"a\tb\"\r\n").is_empty()
-  expect faults_in("\"20°\"\r\n") == ["line 1: character 4 isn't ASCII"]
-  expect faults_in("\"a\rb\"\r\n") == ["line 1: character 3 is a control character"]
+  expect line_faults("\"a\tb\"\r\n").is_empty()
+  expect line_faults("\"20°\"\r\n") == ["line 1: character 4 isn't ASCII"]
+  expect line_faults("\"a\rb\"\r\n") == ["line 1: character 3 is a control character"]
 }
 
 test "bytes that aren't UTF-8 stay different from each other" {
@@ -114,7 +114,7 @@ test "valid UTF-8 reads as UTF-8 wherever it is, and any other byte as Latin-1" 
       for third in fragments {
         value = first + second + third
         expect fields_of(quoted(value)) == [expected_reading(value)]
-        expect faults_in(concat([quoted(value), "\r\n"])).is_empty() == value.is_ascii()
+        expect line_faults(concat([quoted(value), "\r\n"])).is_empty() == value.is_ascii()
       }
     }
   }
@@ -136,7 +136,7 @@ test "every short line has a fault unless it's exactly what its fields would be 
     texts = texts.flat_map(text => Piece.all.map(piece => text + piece.text))
     for text in texts.filter(text => not text.is_blank()) {
       rewritten = fields_of(text).map(value => "\"{value.replace(`"`, `""`)}\"").join(",")
-      expect faults_in(text + "\r\n").is_empty() == (rewritten == text)
+      expect line_faults(text + "\r\n").is_empty() == (rewritten == text)
     }
   }
 }

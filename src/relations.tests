@@ -1,8 +1,6 @@
-import ./dictionary as dictionaries
-import ./helpers { ags }
-import ./validation
+import ./helpers { faults_in, header }
 
-const dictionary_text = """
+const rules = """
   group LOCA
     key LOCA_ID
   group SAMP
@@ -13,21 +11,10 @@ const dictionary_text = """
     key SPEC_REF
   """
 
-// The header of a group of text columns, which takes four lines.
-fn header(name: Str, headings: Str) -> Text {
-  width = headings.count("|") + 1
-  "GROUP|{name}\nHEADING|{headings}\nUNIT{"|".repeat(width)}\nTYPE{"|X".repeat(width)}\n"
-}
-
-fn faults_in(shorthand: Str, rules: Str = dictionary_text) -> List<Text> {
-  checked = validation.validate(ags(shorthand), dictionaries.parse(rules))
-  checked.faults.map(fault => fault.describe())
-}
-
 // These rows start at line 5.
 fn faults_in_samples(rows: Str) -> List<Text> {
   parents = header("LOCA", "LOCA_ID") + "DATA|BH\nDATA|BH1\nDATA|BH2"
-  faults_in(header("SAMP", "LOCA_ID|SAMP_REF|SAMP_REM") + rows + "\n" + parents)
+  faults_in(header("SAMP", "LOCA_ID|SAMP_REF|SAMP_REM") + rows + "\n" + parents, rules)
 }
 
 test "every row with the same key is reported, whatever its other fields" {
@@ -76,7 +63,7 @@ test "empty key fields match each other, but missing ones don't" {
 test "a duplicate is found across a repeated group whose columns have moved" {
   first = header("LOCA", "LOCA_ID|LOCA_REM") + "DATA|BH1|a\n"
   second = header("LOCA", "LOCA_REM|LOCA_ID") + "DATA|b|BH1\n"
-  expect faults_in(first + second) == [
+  expect faults_in(first + second, rules) == [
     `line 5: duplicate of line 10: both have LOCA_ID "BH1"`,
     "line 6: group LOCA is repeated from line 1",
     `line 10: duplicate of line 5: both have LOCA_ID "BH1"`,
@@ -85,12 +72,12 @@ test "a duplicate is found across a repeated group whose columns have moved" {
 
 test "a missing key heading is a fault, and the rest of the key makes no duplicates" {
   without_reference = header("SAMP", "LOCA_ID") + "DATA|BH1\nDATA|BH1\n"
-  expect faults_in(without_reference + header("LOCA", "LOCA_ID") + "DATA|BH1")
+  expect faults_in(without_reference + header("LOCA", "LOCA_ID") + "DATA|BH1", rules)
     == ["line 1: the group has no heading SAMP_REF, which is part of its key"]
 }
 
 test "a group that isn't in the dictionary is a fault" {
-  expect faults_in(header("GEOI", "LOCA_ID") + "DATA|BH1") == [
+  expect faults_in(header("GEOI", "LOCA_ID") + "DATA|BH1", rules) == [
     "file: it has no LOCA group",
     "line 1: GEOI isn't in the dictionary, so its rows aren't matched or summarized",
   ]
@@ -101,11 +88,11 @@ const samples = header("SAMP", "LOCA_ID|SAMP_REF") + "DATA|BH1|1\nDATA|BH2|2\nDA
 
 // These rows start at line 5. The columns aren't in the order that the parent has them.
 fn faults_in_specimens(rows: Str) -> List<Text> {
-  faults_in(header("LNMC", "SPEC_REF|SAMP_REF|LOCA_ID") + rows + "\n" + samples + boreholes)
+  faults_in(header("LNMC", "SPEC_REF|SAMP_REF|LOCA_ID") + rows + "\n" + samples + boreholes, rules)
 }
 
 test "a parent may come before or after its child" {
-  expect faults_in(each(boreholes + samples, samples + boreholes)).is_empty()
+  expect faults_in(each(boreholes + samples, samples + boreholes), rules).is_empty()
 }
 
 test "one parent has to match on its whole key" {
@@ -119,16 +106,16 @@ test "an empty field matches only an empty one in the parent" {
 }
 
 test "without the parent's group, every row is an orphan" {
-  expect faults_in(samples).count(fault => fault.contains("no parent")) == 3
+  expect faults_in(samples, rules).count(fault => fault.contains("no parent")) == 3
 }
 
 test "a parent with a fault of its own is still a parent" {
-  expect faults_in(boreholes.replace("BH2", "BH2|extra") + samples)
+  expect faults_in(boreholes.replace("BH2", "BH2|extra") + samples, rules)
     == ["line 6: the line has 2 values for 1 heading"]
 }
 
 test "a child needs every heading of its parent's key" {
-  expect faults_in(header("LNMC", "SPEC_REF|LOCA_ID") + "DATA|a|BH1\n" + samples + boreholes)
+  expect faults_in(header("LNMC", "SPEC_REF|LOCA_ID") + "DATA|a|BH1\n" + samples + boreholes, rules)
     == ["line 1: the group has no heading SAMP_REF, which is part of its parent's key"]
 }
 
@@ -147,17 +134,19 @@ test "a borehole that does name a project isn't matched against it" {
 }
 
 test "any other child of PROJ needs its project" {
-  rules = project_entry + loca_under_project + "group NOTE\nparent PROJ\nkey PROJ_ID NOTE_REF"
+  own_rules = project_entry + loca_under_project + "group NOTE\nparent PROJ\nkey PROJ_ID NOTE_REF"
   notes = header("NOTE", "PROJ_ID|NOTE_REF") + "DATA|P1|a\nDATA|P2|b\n"
-  expect faults_in(notes + project + boreholes, rules)
+  expect faults_in(notes + project + boreholes, own_rules)
     == [`line 6: no parent: no PROJ row has PROJ_ID "P2"`]
 }
 
 test "a borehole needs any other parent that it's given" {
-  rules = "group SITE\nkey SITE_ID\ngroup LOCA\nparent SITE\nkey LOCA_ID"
+  own_rules = "group SITE\nkey SITE_ID\ngroup LOCA\nparent SITE\nkey LOCA_ID"
   site = header("SITE", "SITE_ID") + "DATA|S1\n"
-  expect faults_in(boreholes + site, rules)
+  expect faults_in(boreholes + site, own_rules)
     == ["line 1: the group has no heading SITE_ID, which is part of its parent's key"]
-  expect faults_in(header("LOCA", "LOCA_ID|SITE_ID") + "DATA|BH1|S1\nDATA|BH2|S2\n" + site, rules)
-    == [`line 6: no parent: no SITE row has SITE_ID "S2"`]
+  expect faults_in(
+    header("LOCA", "LOCA_ID|SITE_ID") + "DATA|BH1|S1\nDATA|BH2|S2\n" + site,
+    own_rules,
+  ) == [`line 6: no parent: no SITE row has SITE_ID "S2"`]
 }

@@ -1,9 +1,7 @@
 // Tests of whole reports: against a model of the spec, and on damaged files.
 import random
-import ./dictionary as dictionaries
 import ./groups { rows_of }
-import ./helpers { ags }
-import ./validation as validating
+import ./helpers { ags, check_file, report_on }
 
 data Listed { line: Int, borehole: Text?, is_marked: Bool }
 
@@ -99,20 +97,14 @@ test "the faults and the summary match a model, in any order of groups" (
     }
   }
 
-  rules = dictionaries.parse(model_dictionary)
-  report = write(validating.validate(ags(lines.join("\n")), rules), rules)
+  report = report_on(ags(lines.join("\n")), model_dictionary)
   expect listed_rows(report) == expected
   expect reported_lines(report)
     == Set.of(expected.filter(row => row.is_marked).map(row => row.line))
 }
 
-const site_dictionary: [u8] = embed "../examples/site.dict"
+const example_dictionary: Str = embed "../examples/site.dict"
 const clean_file: [u8] = embed "../examples/clean.ags"
-
-fn report_on(file: [u8]) -> Text {
-  rules = dictionaries.parse(site_dictionary.utf8_lossy())
-  write(validating.validate(file, rules), rules)
-}
 
 fn expect_faulty_rows_marked(report: Str) {
   faulty = reported_lines(report)
@@ -120,11 +112,11 @@ fn expect_faulty_rows_marked(report: Str) {
 }
 
 test "a lost quote is a fault on its line, and no row that's listed for that line goes unmarked" {
-  listed = listed_rows(report_on(clean_file)).map(row => row.line)
+  listed = listed_rows(report_on(clean_file, example_dictionary)).map(row => row.line)
   for index, byte in clean_file {
     if byte != '"' { continue }
     line = clean_file[..index].count(earlier => earlier == '\n') + 1
-    report = report_on(concat([clean_file[..index], clean_file[index + 1..]]))
+    report = report_on(concat([clean_file[..index], clean_file[index + 1..]]), example_dictionary)
     expect reported_lines(report).has(line)
     expect_faulty_rows_marked(report)
     if listed.has(line) { expect listed_rows(report).any(row => row.line == line) }
@@ -136,7 +128,7 @@ test "without any one of its header lines, a group's rows are marked or left out
 
   // The soil layers' header is on lines 14 to 17, so their rows move up to lines 17 to 20.
   lost = each(14..=17) - 1
-  report = report_on((lines[..lost] + lines[lost + 1..]).join([]))
+  report = report_on((lines[..lost] + lines[lost + 1..]).join([]), example_dictionary)
   expect listed_rows(report).all(row => row.is_marked == (17 <= row.line <= 20))
   expect not reported_lines(report).is_empty()
 }
@@ -149,13 +141,13 @@ test "a damaged file still gets a report" (damage: List<(u16, u8?)>, cut_at: u16
   }
 
   if cut_at is some(size) { file.truncate(size) }
-  report = report_on(file)
+  report = report_on(file, example_dictionary)
   expect report.ends_with(" found.\n")
   expect_faulty_rows_marked(report)
 }
 
 test "any bytes at all get a report" (file: List<u8>) {
-  expect report_on(file).ends_with(" found.\n")
+  expect report_on(file, example_dictionary).ends_with(" found.\n")
 }
 
 fn marked_lines(report: Str) -> List<Int> {
@@ -165,25 +157,26 @@ fn marked_lines(report: Str) -> List<Int> {
 test "a row that the end of the file cuts short is marked, even if its quotes pair up" {
   // The description on line 21 was `MADE GROUND with 6" cobbles`.
   file = clean_file.cut_bytes(`" cobbles`).0
-  expect marked_lines(report_on(file)) == [21]
+  expect marked_lines(report_on(file, example_dictionary)) == [21]
 }
 
 test "among lines that end with CR LF, each row that doesn't is reported and marked" {
-  report = report_on(clean_file.replace("SOIL\"\r", "SOIL\"").replace("CHALK\"\r", "CHALK\""))
+  report = report_on(
+    clean_file.replace("SOIL\"\r", "SOIL\"").replace("CHALK\"\r", "CHALK\""),
+    example_dictionary,
+  )
   expect reported_lines(report) == Set.of([18, 20])
   expect marked_lines(report) == [18, 20]
 }
 
 // Goes by the file's own bytes, and not by the faults that were found.
 fn expect_unmarked_rows_intact(file: [u8]) {
-  rules = dictionaries.parse(site_dictionary.utf8_lossy())
-  checked = validating.validate(file, rules)
-  rows = checked.groups.values().flat_map(group => group.rows)
+  rows = check_file(file, example_dictionary).groups.values().flat_map(group => group.rows)
   lines = file.split_inclusive('\n')
 
   // A file that was saved with LF throughout has a fault, but its rows are whole.
   ending = if file.contains("\r\n") { "\r\n" } else { "\n" }
-  for listed in listed_rows(write(checked, rules)).filter(row => not row.is_marked) {
+  for listed in listed_rows(report_on(file, example_dictionary)).filter(row => not row.is_marked) {
     row = rows.first_where(row => row.line == listed.line) else panic("a listed row was read")
     fields = row.values.map(value => ",\"{value.replace(`"`, `""`)}\"").join("")
     expect lines[row.line - 1].utf8_lossy() == "\"DATA\"{fields}{ending}"
@@ -216,14 +209,12 @@ test "however a file is spliced, a row that's listed unmarked is intact" (seed: 
 }
 
 test "however a file is spliced, each fault and row is in some borehole's report" (seed: u64) {
-  rules = dictionaries.parse(site_dictionary.utf8_lossy())
   var rng = random.new(seed), file = copy clean_file
   for _ in 0..5 {
     file = spliced(edit rng, file)
-    checked = validating.validate(file, rules)
-    whole = write(checked, rules)
-    reports = rows_of(checked.groups, "LOCA")
-      .filter_map(row => write(checked, rules, try row.value("LOCA_ID")))
+    whole = report_on(file, example_dictionary)
+    reports = rows_of(check_file(file, example_dictionary).groups, "LOCA")
+      .filter_map(row => report_on(file, example_dictionary, try row.value("LOCA_ID")))
     if reports.is_empty() { return }  // The damage has left no borehole to ask for.
 
     // Only the last line, which counts the faults that are listed, may differ.
@@ -238,14 +229,13 @@ const header_lines: List<Text> = [
 ]
 
 test "whatever header lines a group has, its rows are listed, and marked unless those are right" {
-  rules = dictionaries.parse(model_dictionary)
   boreholes = "GROUP|LOCA\nHEADING|HOLE\nUNIT|\nTYPE|ID\nDATA|B\n"
   right = [header_lines[0], header_lines[2], header_lines[3]].join("\n") + "\n"
   var headers: List<Text> = [""]
   for size in 0..=4 {
     for header in headers {
       file = ags("{boreholes}GROUP|SAMP\n{header}DATA|B|1|1.50\nDATA|B|2|2.50")
-      rows = listed_rows(write(validating.validate(file, rules), rules))
+      rows = listed_rows(report_on(file, model_dictionary))
       is_wrong = header != right
       expect rows.map(row => (row.line, row.is_marked))
         == [(5, false), (7 + size, is_wrong), (8 + size, is_wrong)]
@@ -286,24 +276,31 @@ test "whichever GROUP lines are wrong, their rows are counted, and no others" (s
     file.add(if is_group and is_wrong { "{wrong}\r\n" } else { "{line}\r\n" })
   }
 
-  report = report_on(file)
+  report = report_on(file, example_dictionary)
   expect counted_lines(report) == expected
   expect listed_rows(report).map(row => row.line)
-    == listed_rows(report_on(clean_file))
+    == listed_rows(report_on(clean_file, example_dictionary))
       .map(row => row.line)
       .filter(line => not expected.has(line))
   expect expected.is_empty() or not report.contains(": none\n")
 }
 
 test "the example dictionary checks the depths of boreholes, layers, samples and specimens" {
-  expect marked_lines(report_on(clean_file.replace(`"0.00","6.50"`, `"0.10","6.00"`))) == [12, 21]
-  expect marked_lines(report_on(clean_file.replace(`"0.00","0.30"`, `"0.00","0.40"`))) == [18, 19]
-  expect marked_lines(report_on(clean_file.replace(`"1.00","2"`, `"13.00","2"`))) == [28]
-  expect reported_lines(report_on(clean_file.replace(`"1.10"`, `"0.90"`))) == Set.of([34])
+  expect marked_lines(
+    report_on(clean_file.replace(`"0.00","6.50"`, `"0.10","6.00"`), example_dictionary)
+  ) == [12, 21]
+  expect marked_lines(
+    report_on(clean_file.replace(`"0.00","0.30"`, `"0.00","0.40"`), example_dictionary)
+  ) == [18, 19]
+  expect marked_lines(
+    report_on(clean_file.replace(`"1.00","2"`, `"13.00","2"`), example_dictionary)
+  ) == [28]
+  expect reported_lines(report_on(clean_file.replace(`"1.10"`, `"0.90"`), example_dictionary))
+    == Set.of([34])
 }
 
 test "faults in depths are counted, and mark rows, as any others do" {
-  rules = dictionaries.parse("""
+  rules = """
     group LOCA
       key LOCA_ID
       depth LOCA_FDEP
@@ -323,7 +320,7 @@ test "faults in depths are counted, and mark rows, as any others do" {
       title Samples
       show SAMP_TOP Top
       show SAMP_BASE Base
-    """)
+    """
   file = ags("""
     GROUP|LOCA
     HEADING|LOCA_ID|LOCA_FDEP
@@ -347,7 +344,7 @@ test "faults in depths are counted, and mark rows, as any others do" {
     TYPE|ID|2DP|X
     DATA|BH1|30.00|1
     """)
-  expect write(validating.validate(file, rules), rules) == """
+  expect report_on(file, rules) == """
     Faults
       line 6: duplicate of line 7: both have LOCA_ID "BH2"
       line 7: duplicate of line 6: both have LOCA_ID "BH2"

@@ -1,8 +1,7 @@
 import ./dictionary as dictionaries
-import ./helpers { ags }
-import ./validation as validating
+import ./helpers { ags, check_file, header }
 
-const dictionary_text = """
+const rules = """
   group GEOL
     parent LOCA
     key LOCA_ID GEOL_TOP
@@ -27,11 +26,10 @@ const loca = """
 
   """
 
-const geol = "GROUP|GEOL\nHEADING|LOCA_ID|GEOL_TOP|GEOL_DESC\nUNIT||m|\nTYPE|ID|2DP|X\n"
+const geol = header("GEOL", "LOCA_ID|GEOL_TOP|GEOL_DESC", units: "|m|", types: "ID|2DP|X")
 
 fn summary_of(shorthand: Str) -> Text {
-  rules = dictionaries.parse(dictionary_text)
-  write(validating.validate(ags(shorthand), rules), rules)
+  write(check_file(ags(shorthand), rules), dictionaries.parse(rules))
 }
 
 // The summary's marked lines, with single spaces.
@@ -115,8 +113,8 @@ const two_layers = "DATA|BH1|0.00|CLAY\nDATA|BH1|4.20|CHALK\n"
 
 test "layers under a misspelled or missing GROUP line are counted, and not said to be none" {
   // The blank line keeps the rows on lines 10 and 11.
-  header = geol.replace("GROUP|GEOL", each("GROUP|GOEL", "GROUP|geol", "GROUP|", "GROUP", ""))
-  expect summary_of(loca + header + two_layers).ends_with("""
+  damaged = geol.replace("GROUP|GEOL", each("GROUP|GOEL", "GROUP|geol", "GROUP|", "GROUP", ""))
+  expect summary_of(loca + damaged + two_layers).ends_with("""
       Layers: none found (see "Rows in no known group")
 
     Rows in no known group
