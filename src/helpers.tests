@@ -1,5 +1,6 @@
 // What most tests need: ways to write a file, and to check one.
 import ./dictionary
+import ./fixtures { example_dictionary }
 import ./report
 import ./validation { Checked }
 
@@ -30,6 +31,6 @@ pub fn faults_in(shorthand: Str, rules: Str) -> List<Text> {
   check_file(ags(shorthand), rules).faults.map(fault => fault.describe())
 }
 
-pub fn report_on(file: [u8], rules: Str, id: Str? = none) -> Text {
+pub fn report_on(file: [u8], rules: Str = example_dictionary, id: Str? = none) -> Text {
   report.write(check_file(file, rules), dictionary.parse(rules), id)
 }

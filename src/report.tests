@@ -1,5 +1,6 @@
 // Tests of whole reports: against a model of the spec, and on damaged files.
 import random
+import ./fixtures { clean_file, example_dictionary, short_dictionary }
 import ./groups { rows_of }
 import ./helpers { ags, check_file, report_on }
 
@@ -103,20 +104,17 @@ test "the faults and the summary match a model, in any order of groups" (
     == Set.of(expected.filter(row => row.is_marked).map(row => row.line))
 }
 
-const example_dictionary: Str = embed "../examples/site.dict"
-const clean_file: [u8] = embed "../examples/clean.ags"
-
 fn expect_faulty_rows_marked(report: Str) {
   faulty = reported_lines(report)
   for row in listed_rows(report) { expect row.is_marked or not faulty.has(row.line) }
 }
 
 test "a lost quote is a fault on its line, and no row that's listed for that line goes unmarked" {
-  listed = listed_rows(report_on(clean_file, example_dictionary)).map(row => row.line)
+  listed = listed_rows(report_on(clean_file)).map(row => row.line)
   for index, byte in clean_file {
     if byte != '"' { continue }
     line = clean_file[..index].count(earlier => earlier == '\n') + 1
-    report = report_on(concat([clean_file[..index], clean_file[index + 1..]]), example_dictionary)
+    report = report_on(concat([clean_file[..index], clean_file[index + 1..]]))
     expect reported_lines(report).has(line)
     expect_faulty_rows_marked(report)
     if listed.has(line) { expect listed_rows(report).any(row => row.line == line) }
@@ -128,7 +126,7 @@ test "without any one of its header lines, a group's rows are marked or left out
 
   // The soil layers' header is on lines 14 to 17, so their rows move up to lines 17 to 20.
   lost = each(14..=17) - 1
-  report = report_on((lines[..lost] + lines[lost + 1..]).join([]), example_dictionary)
+  report = report_on((lines[..lost] + lines[lost + 1..]).join([]))
   expect listed_rows(report).all(row => row.is_marked == (17 <= row.line <= 20))
   expect not reported_lines(report).is_empty()
 }
@@ -141,13 +139,13 @@ test "a damaged file still gets a report" (damage: List<(u16, u8?)>, cut_at: u16
   }
 
   if cut_at is some(size) { file.truncate(size) }
-  report = report_on(file, example_dictionary)
+  report = report_on(file)
   expect report.ends_with(" found.\n")
   expect_faulty_rows_marked(report)
 }
 
 test "any bytes at all get a report" (file: List<u8>) {
-  expect report_on(file, example_dictionary).ends_with(" found.\n")
+  expect report_on(file).ends_with(" found.\n")
 }
 
 fn marked_lines(report: Str) -> List<Int> {
@@ -157,14 +155,11 @@ fn marked_lines(report: Str) -> List<Int> {
 test "a row that the end of the file cuts short is marked, even if its quotes pair up" {
   // The description on line 21 was `MADE GROUND with 6" cobbles`.
   file = clean_file.cut_bytes(`" cobbles`).0
-  expect marked_lines(report_on(file, example_dictionary)) == [21]
+  expect marked_lines(report_on(file)) == [21]
 }
 
 test "among lines that end with CR LF, each row that doesn't is reported and marked" {
-  report = report_on(
-    clean_file.replace("SOIL\"\r", "SOIL\"").replace("CHALK\"\r", "CHALK\""),
-    example_dictionary,
-  )
+  report = report_on(clean_file.replace("SOIL\"\r", "SOIL\"").replace("CHALK\"\r", "CHALK\""))
   expect reported_lines(report) == Set.of([18, 20])
   expect marked_lines(report) == [18, 20]
 }
@@ -176,7 +171,7 @@ fn expect_unmarked_rows_intact(file: [u8]) {
 
   // A file that was saved with LF throughout has a fault, but its rows are whole.
   ending = if file.contains("\r\n") { "\r\n" } else { "\n" }
-  for listed in listed_rows(report_on(file, example_dictionary)).filter(row => not row.is_marked) {
+  for listed in listed_rows(report_on(file)).filter(row => not row.is_marked) {
     row = rows.first_where(row => row.line == listed.line) else panic("a listed row was read")
     fields = row.values.map(value => ",\"{value.replace(`"`, `""`)}\"").join("")
     expect lines[row.line - 1].utf8_lossy() == "\"DATA\"{fields}{ending}"
@@ -212,9 +207,9 @@ test "however a file is spliced, each fault and row is in some borehole's report
   var rng = random.new(seed), file = copy clean_file
   for _ in 0..5 {
     file = spliced(edit rng, file)
-    whole = report_on(file, example_dictionary)
+    whole = report_on(file)
     reports = rows_of(check_file(file, example_dictionary).groups, "LOCA")
-      .filter_map(row => report_on(file, example_dictionary, try row.value("LOCA_ID")))
+      .filter_map(row => report_on(file, id: try row.value("LOCA_ID")))
     if reports.is_empty() { return }  // The damage has left no borehole to ask for.
 
     // Only the last line, which counts the faults that are listed, may differ.
@@ -276,51 +271,23 @@ test "whichever GROUP lines are wrong, their rows are counted, and no others" (s
     file.add(if is_group and is_wrong { "{wrong}\r\n" } else { "{line}\r\n" })
   }
 
-  report = report_on(file, example_dictionary)
+  report = report_on(file)
   expect counted_lines(report) == expected
   expect listed_rows(report).map(row => row.line)
-    == listed_rows(report_on(clean_file, example_dictionary))
+    == listed_rows(report_on(clean_file))
       .map(row => row.line)
       .filter(line => not expected.has(line))
   expect expected.is_empty() or not report.contains(": none\n")
 }
 
 test "the example dictionary checks the depths of boreholes, layers, samples and specimens" {
-  expect marked_lines(
-    report_on(clean_file.replace(`"0.00","6.50"`, `"0.10","6.00"`), example_dictionary)
-  ) == [12, 21]
-  expect marked_lines(
-    report_on(clean_file.replace(`"0.00","0.30"`, `"0.00","0.40"`), example_dictionary)
-  ) == [18, 19]
-  expect marked_lines(
-    report_on(clean_file.replace(`"1.00","2"`, `"13.00","2"`), example_dictionary)
-  ) == [28]
-  expect reported_lines(report_on(clean_file.replace(`"1.10"`, `"0.90"`), example_dictionary))
-    == Set.of([34])
+  expect marked_lines(report_on(clean_file.replace(`"0.00","6.50"`, `"0.10","6.00"`))) == [12, 21]
+  expect marked_lines(report_on(clean_file.replace(`"0.00","0.30"`, `"0.00","0.40"`))) == [18, 19]
+  expect marked_lines(report_on(clean_file.replace(`"1.00","2"`, `"13.00","2"`))) == [28]
+  expect reported_lines(report_on(clean_file.replace(`"1.10"`, `"0.90"`))) == Set.of([34])
 }
 
 test "faults in depths are counted, and mark rows, as any others do" {
-  rules = """
-    group LOCA
-      key LOCA_ID
-      depth LOCA_FDEP
-      title Location
-      show LOCA_FDEP Depth
-    group GEOL
-      parent LOCA
-      key LOCA_ID GEOL_TOP GEOL_BASE
-      layers GEOL_TOP GEOL_BASE
-      title Soil layers
-      show GEOL_TOP Top
-      show GEOL_BASE Base
-    group SAMP
-      parent LOCA
-      key LOCA_ID SAMP_TOP SAMP_REF
-      extent SAMP_TOP SAMP_BASE
-      title Samples
-      show SAMP_TOP Top
-      show SAMP_BASE Base
-    """
   file = ags("""
     GROUP|LOCA
     HEADING|LOCA_ID|LOCA_FDEP
@@ -344,7 +311,7 @@ test "faults in depths are counted, and mark rows, as any others do" {
     TYPE|ID|2DP|X
     DATA|BH1|30.00|1
     """)
-  expect report_on(file, rules) == """
+  expect report_on(file, short_dictionary) == """
     Faults
       line 6: duplicate of line 7: both have LOCA_ID "BH2"
       line 7: duplicate of line 6: both have LOCA_ID "BH2"
