@@ -30,3 +30,41 @@ pub const short_dictionary = """
   group PROJ
     key PROJ_ID
   """
+
+// In shorthand, for `short_dictionary`. It has seven faults, and none is on a row of BH2.
+pub const three_boreholes = """
+  GROUP|LOCA
+  HEADING|LOCA_ID|LOCA_FDEP
+  UNIT||m
+  TYPE|ID|2DP
+  DATA|BH1|12.00
+  DATA|BH10|6.00
+  DATA|BH2|5.00
+
+  GROUP|GEOL
+  HEADING|LOCA_ID|GEOL_TOP|GEOL_BASE
+  UNIT||m|m
+  TYPE|ID|2DP|2DP
+  DATA|BH1|0.00|4.2
+  DATA|BH10|0.00|2.00
+  DATA|BH1|4.20|11.00
+  DATA|BH10|2.50|6.00
+  DATA|BH2|0.00|5.00
+  DATA|bh1|11.00|12.00
+
+  GROUP|SAMP
+  HEADING|LOCA_ID|SAMP_TOP|SAMP_REF|SAMP_BASE
+  UNIT||m||m
+  TYPE|ID|2DP|X|2DP
+  DATA|BH1|1.00|1|1.45
+  DATA|BH10|7.00|1|
+  DATA|BH2|2.00|1|
+
+  GROUP|LNMC
+  HEADING|LOCA_ID|SAMP_TOP|SAMP_REF|SPEC_DPTH|LNMC_MC
+  UNIT||m||m|%
+  TYPE|ID|2DP|X|2DP|2SF
+  DATA|BH1|1.00|1|1.10|21.4
+  DATA|BH1|1.00|2|1.00|19
+  DATA|BH2|2.00|1|2.00|33
+  """

@@ -1,3 +1,7 @@
+import server/scenarios { CommandResult }
+import ./helpers { ags }
+import ./runs { expect_run, not_checked }
+
 fn line_faults(file: [u8]) -> List<Text> {
   var found = List<Fault>()
   _ = read(file, edit found)
@@ -70,6 +74,32 @@ test "only printable ASCII and tabs are allowed" {
 
 test "bytes that aren't UTF-8 stay different from each other" {
   expect fields_of(['"', 0xE8, '"', ',', '"', 0xE9, '"']) == ["è", "é"]
+}
+
+test "a stray byte doesn't garble a borehole's name" with scenarios {
+  file = """
+    GROUP|LOCA
+    HEADING|LOCA_ID|LOCA_FDEP|LOCA_REM
+    UNIT||m|
+    TYPE|ID|2DP|X
+    DATA|BHÅ|6.50|Inclined at 5°
+    """
+  stdout = """
+    Faults
+      line 5: character 11 isn't ASCII
+
+    Borehole BHÅ
+      Location
+        Line  Depth
+    !      5  6.50 m  FAULTY
+      Soil layers: none
+      Samples: none
+
+    {not_checked}
+    1 fault found.
+
+    """
+  expect_run(ags(file).bytes.replace("°", [0xB0]), "", CommandResult { exit_code: 1, stdout })
 }
 
 // Values are built from these. Side by side, some of the broken ones make a whole character.

@@ -1,7 +1,8 @@
 // These tests run the real main on a simulated machine.
 import server/scenarios { CommandResult, run_command }
-import ./fixtures { clean_file, example_dictionary }
-import ./runs { expect_run, with_files }
+import ./fixtures { clean_file, example_dictionary, three_boreholes }
+import ./helpers { ags }
+import ./runs { expect_run, not_checked, with_files }
 
 const faulty_file: [u8] = embed "../examples/faulty.ags"
 const clean_report: Str = embed "../test/clean.out"
@@ -14,6 +15,64 @@ test "a clean file is summarized, and the exit code is 0" with scenarios {
 test "faults are printed by line above the summary, and the exit code is 1" with scenarios {
   expected = CommandResult { exit_code: 1, stdout: faulty_report }
   expect_run(faulty_file, "", expected, example_dictionary)
+}
+
+test "without --borehole, the report is of the whole file" with scenarios {
+  stdout = """
+    Faults
+      line 5: gap: no GEOL row from 11.00 m to 12.00 m
+      line 13: GEOL_BASE "4.2" isn't a number with 2 decimal places
+      line 16: gap: no GEOL row from 2.00 m to 2.50 m
+      line 18: no parent: no LOCA row has LOCA_ID "bh1"
+      line 25: SAMP_TOP "7.00" is below the borehole's end, 6.00 m
+      line 32: LNMC_MC "21.4" isn't a number with 2 significant figures
+      line 33: no parent: no SAMP row has LOCA_ID "BH1", SAMP_TOP "1.00", SAMP_REF "2"
+
+    Borehole BH1
+      Location
+        Line  Depth
+    !      5  12.00 m  FAULTY
+      Soil layers
+        Line  Top     Base
+    !     13  0.00 m  4.2 m    FAULTY
+          15  4.20 m  11.00 m
+      Samples
+        Line  Top     Base
+          24  1.00 m  1.45 m
+
+    Borehole BH10
+      Location
+        Line  Depth
+           6  6.00 m
+      Soil layers
+        Line  Top     Base
+          14  0.00 m  2.00 m
+    !     16  2.50 m  6.00 m  FAULTY
+      Samples
+        Line  Top     Base
+    !     25  7.00 m  -     FAULTY
+
+    Borehole BH2
+      Location
+        Line  Depth
+           7  5.00 m
+      Soil layers
+        Line  Top     Base
+          17  0.00 m  5.00 m
+      Samples
+        Line  Top     Base
+          26  2.00 m  -
+
+    Rows that match no borehole
+      Soil layers
+        Line  Top      Base
+    !     18  11.00 m  12.00 m  FAULTY
+
+    {not_checked}
+    7 faults found.
+
+    """
+  expect_run(ags(three_boreholes), "", CommandResult { exit_code: 1, stdout })
 }
 
 test "a fault's message can't send control characters to the terminal" with scenarios {
@@ -42,28 +101,4 @@ test "a fault in the whole file makes the exit code 1, and marks no row" with sc
   summary = clean_report.replace("No faults found", "1 fault found")
   expected = CommandResult { exit_code: 1, stdout: "Faults\n  {fault}\n\n{summary}" }
   expect_run(clean_file.replace("\r\n", "\n"), "", expected, example_dictionary)
-}
-
-test "a fault in the whole file fails each borehole, and is listed" with scenarios {
-  with_files(clean_file.replace("\r\n", "\n"), example_dictionary, () => {
-    ran = run_command("-d dict -b BH1 site.ags")
-    fault = "file: its lines end with LF, and not CR LF"
-    expect ran.exit_code == 1 and ran.stdout.starts_with("Faults\n  {fault}\n\nBorehole BH1\n")
-    expect ran.stdout.ends_with("\n1 fault found, 1 listed.\n")
-  })
-}
-
-test "a fault in another borehole fails this one, though it isn't listed" with scenarios {
-  with_files(clean_file.replace("22.85", "22.8"), example_dictionary, () => {
-    ran = run_command("-d dict -b BH1 site.ags")
-    expect ran.exit_code == 1 and ran.stdout.starts_with("Borehole BH1\n")
-    expect ran.stdout.ends_with("\n1 fault found, 0 listed.\n")
-  })
-}
-
-test "an ID that's refused can't send control characters to the terminal" with scenarios {
-  with_files(clean_file, example_dictionary, () => {
-    ran = run_command("-d dict -b '\u{1B}[2J' site.ags")
-    expect ran.exit_code == 2 and ran.stderr.contains("[2J") and not ran.stderr.has(0x1B)
-  })
 }

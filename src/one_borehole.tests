@@ -1,45 +1,9 @@
-// Runs the real main with --borehole, and compares all that it prints.
+// Runs the real main with --borehole. boreholes.tests tries the rules behind it one at a time.
 import system
-import server/scenarios { CommandResult }
+import server/scenarios { CommandResult, run_command }
+import ./fixtures { clean_file, example_dictionary, three_boreholes }
 import ./helpers { ags }
-import ./runs { expect_run, not_checked }
-
-const three_boreholes = """
-  GROUP|LOCA
-  HEADING|LOCA_ID|LOCA_FDEP
-  UNIT||m
-  TYPE|ID|2DP
-  DATA|BH1|12.00
-  DATA|BH10|6.00
-  DATA|BH2|5.00
-
-  GROUP|GEOL
-  HEADING|LOCA_ID|GEOL_TOP|GEOL_BASE
-  UNIT||m|m
-  TYPE|ID|2DP|2DP
-  DATA|BH1|0.00|4.2
-  DATA|BH10|0.00|2.00
-  DATA|BH1|4.20|11.00
-  DATA|BH10|2.50|6.00
-  DATA|BH2|0.00|5.00
-  DATA|bh1|11.00|12.00
-
-  GROUP|SAMP
-  HEADING|LOCA_ID|SAMP_TOP|SAMP_REF|SAMP_BASE
-  UNIT||m||m
-  TYPE|ID|2DP|X|2DP
-  DATA|BH1|1.00|1|1.45
-  DATA|BH10|7.00|1|
-  DATA|BH2|2.00|1|
-
-  GROUP|LNMC
-  HEADING|LOCA_ID|SAMP_TOP|SAMP_REF|SPEC_DPTH|LNMC_MC
-  UNIT||m||m|%
-  TYPE|ID|2DP|X|2DP|2SF
-  DATA|BH1|1.00|1|1.10|21.4
-  DATA|BH1|1.00|2|1.00|19
-  DATA|BH2|2.00|1|2.00|33
-  """
+import ./runs { expect_run, not_checked, with_files }
 
 test "a clean file passes, and only the borehole is summarized" with scenarios {
   file = """
@@ -252,64 +216,6 @@ test "the last line has both counts even if every fault is listed" with scenario
 
     """
   expect_run(ags(file), "-b BH2", CommandResult { exit_code: 1, stdout })
-}
-
-test "without the option, the report is of the whole file" with scenarios {
-  stdout = """
-    Faults
-      line 5: gap: no GEOL row from 11.00 m to 12.00 m
-      line 13: GEOL_BASE "4.2" isn't a number with 2 decimal places
-      line 16: gap: no GEOL row from 2.00 m to 2.50 m
-      line 18: no parent: no LOCA row has LOCA_ID "bh1"
-      line 25: SAMP_TOP "7.00" is below the borehole's end, 6.00 m
-      line 32: LNMC_MC "21.4" isn't a number with 2 significant figures
-      line 33: no parent: no SAMP row has LOCA_ID "BH1", SAMP_TOP "1.00", SAMP_REF "2"
-
-    Borehole BH1
-      Location
-        Line  Depth
-    !      5  12.00 m  FAULTY
-      Soil layers
-        Line  Top     Base
-    !     13  0.00 m  4.2 m    FAULTY
-          15  4.20 m  11.00 m
-      Samples
-        Line  Top     Base
-          24  1.00 m  1.45 m
-
-    Borehole BH10
-      Location
-        Line  Depth
-           6  6.00 m
-      Soil layers
-        Line  Top     Base
-          14  0.00 m  2.00 m
-    !     16  2.50 m  6.00 m  FAULTY
-      Samples
-        Line  Top     Base
-    !     25  7.00 m  -     FAULTY
-
-    Borehole BH2
-      Location
-        Line  Depth
-           7  5.00 m
-      Soil layers
-        Line  Top     Base
-          17  0.00 m  5.00 m
-      Samples
-        Line  Top     Base
-          26  2.00 m  -
-
-    Rows that match no borehole
-      Soil layers
-        Line  Top      Base
-    !     18  11.00 m  12.00 m  FAULTY
-
-    {not_checked}
-    7 faults found.
-
-    """
-  expect_run(ags(three_boreholes), "", CommandResult { exit_code: 1, stdout })
 }
 
 test "an ID that no LOCA row has gets no report" with scenarios {
@@ -587,4 +493,28 @@ test "an ID is found in a file that's cut in the middle of a character" with sce
 
     """
   expect_run(file, "-b BHÅ", CommandResult { exit_code: 1, stdout })
+}
+
+test "a fault in the whole file fails each borehole, and is listed" with scenarios {
+  with_files(clean_file.replace("\r\n", "\n"), example_dictionary, () => {
+    ran = run_command("-d dict -b BH1 site.ags")
+    fault = "file: its lines end with LF, and not CR LF"
+    expect ran.exit_code == 1 and ran.stdout.starts_with("Faults\n  {fault}\n\nBorehole BH1\n")
+    expect ran.stdout.ends_with("\n1 fault found, 1 listed.\n")
+  })
+}
+
+test "a fault in another borehole fails this one, though it isn't listed" with scenarios {
+  with_files(clean_file.replace("22.85", "22.8"), example_dictionary, () => {
+    ran = run_command("-d dict -b BH1 site.ags")
+    expect ran.exit_code == 1 and ran.stdout.starts_with("Borehole BH1\n")
+    expect ran.stdout.ends_with("\n1 fault found, 0 listed.\n")
+  })
+}
+
+test "an ID that's refused can't send control characters to the terminal" with scenarios {
+  with_files(clean_file, example_dictionary, () => {
+    ran = run_command("-d dict -b '\u{1B}[2J' site.ags")
+    expect ran.exit_code == 2 and ran.stderr.contains("[2J") and not ran.stderr.has(0x1B)
+  })
 }

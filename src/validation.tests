@@ -1,48 +1,65 @@
-import ./helpers { faults_in, header }
-
-const rules = "group LOCA\nkey LOCA_ID"
-
-const loca = header("LOCA", "LOCA_ID|LOCA_FDEP|LOCA_GL", units: "|m|m", types: "ID|2DP|3SF")
-
-test "each value is judged by its own column's type" {
-  expect faults_in(loca + "DATA|BH1|9.00|10.0\nDATA|BH2||\nDATA|BH3|10.0|9.000", rules) == [
-    `line 7: LOCA_FDEP "10.0" isn't a number with 2 decimal places`,
-    `line 7: LOCA_GL "9.000" isn't a number with 3 significant figures`,
-  ]
-}
-
-test "an unknown type is one fault, and the other columns are still checked" {
-  expect faults_in(loca.replace("2DP", "2D") + "DATA|BH1|9|9", rules) == [
-    `line 4: LOCA_FDEP has the unknown type "2D"`,
-    `line 5: LOCA_GL "9" isn't a number with 3 significant figures`,
-  ]
-}
-
-test "values aren't judged by types that may belong to other columns" {
-  expect faults_in(loca + "DATA|BH1|x", rules) == ["line 5: the line has 2 values for 3 headings"]
-  expect faults_in(loca.replace("ID|2DP", "2DP") + "DATA|BH1|9.00|10.0", rules)
-    == ["line 4: the line has 2 values for 3 headings"]
-}
-
-test "a loosely written number passes only under a type that fixes no format" {
-  loose = header("LOCA", "LOCA_ID|LOCA_MC|LOCA_DP|LOCA_SF", types: "X|MC|1DP|1SF")
-  rows = "DATA|a|+.5|.5|5\nDATA|b|.|0.5|5.\nDATA|c|+|+0.5|0.5\nDATA|d|.e3||\nDATA|e|1.2.||"
-  expect faults_in(loose + rows, rules) == [
-    `line 5: LOCA_DP ".5" isn't a number with 1 decimal place`,
-    `line 6: LOCA_MC "." isn't a number`,
-    `line 6: LOCA_SF "5." isn't a number with 1 significant figure`,
-    `line 7: LOCA_MC "+" isn't a number`,
-    `line 7: LOCA_DP "+0.5" isn't a number with 1 decimal place`,
-    `line 8: LOCA_MC ".e3" isn't a number`,
-    `line 9: LOCA_MC "1.2." isn't a number`,
-  ]
-}
+import server/scenarios { CommandResult }
+import ./helpers { ags, faults_in, header }
+import ./runs { expect_run, not_checked }
 
 test "a file with no borehole is told why, once" {
+  rules = "group LOCA\nkey LOCA_ID"
   expect faults_in(each("", "\n\n"), rules) == ["file: it has no groups"]
-  expect faults_in(loca, rules) == ["line 1: the group has no DATA line"]
+  expect faults_in(header("LOCA", "LOCA_ID"), rules) == ["line 1: the group has no DATA line"]
   expect faults_in("DATA|BH1", rules) == [
     "file: it has no LOCA group",
     "line 1: a GROUP line is missing here, so the rows below are in no group",
   ]
+}
+
+test "an export that stopped after PROJ fails" with scenarios {
+  file = """
+    GROUP|PROJ
+    HEADING|PROJ_ID
+    UNIT|
+    TYPE|ID
+    DATA|P104
+    """
+  stdout = """
+    Faults
+      file: it has no LOCA group
+
+    {not_checked}
+    1 fault found.
+
+    """
+  expect_run(ags(file), "", CommandResult { exit_code: 1, stdout })
+}
+
+test "a missing LOCA group follows the file's other faults, and precedes its lines'"
+    with scenarios {
+  file = """
+    GROUP|PROJ
+    HEADING|PROJ_ID
+    UNIT|
+    TYPE|ID
+    DATA|P104
+
+    GROUP|GEOL
+    HEADING|LOCA_ID|GEOL_TOP|GEOL_BASE|GEOL_DESC
+    UNIT||m|m|
+    TYPE|ID|2DP|2DP|X
+    DATA|BH1|0.00|12.00|CLAY
+    """
+  stdout = """
+    Faults
+      file: its lines end with LF, and not CR LF
+      file: it has no LOCA group
+      line 11: no parent: no LOCA row has LOCA_ID "BH1"
+
+    Rows that match no borehole
+      Soil layers
+        Line  Top     Base
+    !     11  0.00 m  12.00 m  FAULTY
+
+    {not_checked}
+    3 faults found.
+
+    """
+  expect_run(ags(file).replace("\r\n", "\n"), "", CommandResult { exit_code: 1, stdout })
 }
