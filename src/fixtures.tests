@@ -68,3 +68,22 @@ pub const three_boreholes = """
   DATA|BH1|1.00|2|1.00|19
   DATA|BH2|2.00|1|2.00|33
   """
+
+// Entries to build a dictionary from. Neither has a depth setting.
+pub const loca_entry = """
+  group LOCA
+    key LOCA_ID
+    title Location
+    show LOCA_FDEP Depth
+
+  """
+
+pub const geol_entry = """
+  group GEOL
+    parent LOCA
+    key LOCA_ID GEOL_TOP
+    title Soil layers
+    show GEOL_TOP Top
+    show GEOL_DESC Soil
+
+  """

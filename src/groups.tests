@@ -1,6 +1,9 @@
+import server/scenarios { CommandResult }
 import ./faults { in_line_order }
+import ./fixtures { geol_entry, loca_entry }
 import ./helpers { ags }
 import ./lines as splitting
+import ./runs { expect_run, not_checked }
 
 const loca = "GROUP|LOCA\nHEADING|LOCA_ID|LOCA_FDEP\nUNIT||m\nTYPE|ID|2DP\nDATA|BH1|9.00\n"
 
@@ -86,6 +89,103 @@ test "rows whose GROUP line is missing don't join the group above" {
   expect syntax_faults(file)
     == ["line 7: a GROUP line is missing here, so the rows below are in no group"]
   expect groups_in(file)["LOCA"].rows.size == 1
+}
+
+test "each header of a repeated group marks its own rows" with scenarios {
+  file = """
+    GROUP|LOCA
+    HEADING|LOCA_ID|LOCA_FDEP
+    UNIT||m
+    TYPE|ID|2DP
+    DATA|BH1|9.00
+
+    GROUP|GEOL
+    HEADING|LOCA_ID|GEOL_TOP|GEOL_DESC
+    TYPE|ID|2DP|X
+    UNIT||m|
+    DATA|BH1|0.00|FILL
+    DATA|BH1|2.00|CLAY
+
+    GROUP|GEOL
+    HEADING|GEOL_TOP|LOCA_ID|GEOL_DESC|GEOL_DESC|geol_rem
+    UNIT|m|
+    TYPE|2DP|ID|X|X|X
+    DATA|1.00|BH1|PEAT|SILT|
+    DATA|2.00|BH1|SAND||
+    """
+  stdout = """
+    Faults
+      line 10: a UNIT line can't follow the group's TYPE line
+      line 12: duplicate of line 19: both have LOCA_ID "BH1", GEOL_TOP "2.00"
+      line 14: group GEOL is repeated from line 7
+      line 15: heading GEOL_DESC is repeated
+      line 15: heading "geol_rem" isn't 1 to 9 capital letters, digits or underscores
+      line 16: the line has 2 values for 5 headings
+      line 19: duplicate of line 12: both have LOCA_ID "BH1", GEOL_TOP "2.00"
+
+    Borehole BH1
+      Location
+        Line  Depth
+           5  9.00 m
+      Soil layers
+        Line  Top     Soil
+    !     11  0.00 m  FILL  FAULTY HEADER, line 10
+    !     18  1.00    PEAT  FAULTY HEADER, line 14
+    !     12  2.00 m  CLAY  FAULTY
+    !     19  2.00    SAND  FAULTY
+
+    {not_checked}
+    7 faults found.
+
+    """
+  expect_run(ags(file), "", CommandResult { exit_code: 1, stdout }, loca_entry + geol_entry)
+}
+
+test "rows that lose both their GROUP and HEADING lines join the group above" with scenarios {
+  entries = loca_entry + geol_entry + """
+    group SAMP
+      parent LOCA
+      key LOCA_ID SAMP_TOP SAMP_REF
+      title Samples
+      show SAMP_TOP Top
+    """
+  file = """
+    GROUP|LOCA
+    HEADING|LOCA_ID|LOCA_FDEP
+    UNIT||m
+    TYPE|ID|2DP
+    DATA|BH1|9.00
+
+    GROUP|GEOL
+    HEADING|LOCA_ID|GEOL_TOP|GEOL_DESC
+    UNIT||m|
+    TYPE|ID|2DP|X
+    DATA|BH1|0.00|CLAY
+
+    UNIT||m|
+    TYPE|ID|2DP|X
+    DATA|BH1|1.00|U1
+    """
+  stdout = """
+    Faults
+      line 13: a UNIT line can't follow the group's DATA line
+      line 14: a TYPE line can't follow the group's DATA line
+
+    Borehole BH1
+      Location
+        Line  Depth
+           5  9.00 m
+      Soil layers
+        Line  Top     Soil
+    !     11  0.00 m  CLAY  FAULTY HEADER, line 13
+    !     15  1.00 m  U1    FAULTY HEADER, line 13
+      Samples: none
+
+    {not_checked}
+    2 faults found.
+
+    """
+  expect_run(ags(file), "", CommandResult { exit_code: 1, stdout }, entries)
 }
 
 test "a group's name has up to 4 characters, and a heading up to 9" {

@@ -1,4 +1,5 @@
 import server/scenarios { CommandResult }
+import ./fixtures { geol_entry, loca_entry }
 import ./helpers { ags }
 import ./runs { expect_run, not_checked }
 
@@ -64,6 +65,57 @@ test "a byte-order mark is reported and skipped" {
   file = concat([[0xEF, 0xBB, 0xBF], "\"GROUP\"\r\n"])
   expect line_faults(file) == ["file: it starts with a byte-order mark"]
   expect fields_of(file) == ["GROUP"]
+}
+
+test "rows with bad quotes or endings are still read, and are marked" with scenarios {
+  start = """
+    GROUP|LOCA
+    HEADING|LOCA_ID|LOCA_FDEP
+    UNIT||m
+    TYPE|ID|2DP
+    DATA|BH1|9.00
+
+    GROUP|GEOL
+    HEADING|LOCA_ID|GEOL_DESC|GEOL_TOP
+    UNIT|||m
+    TYPE|ID|X|2DP
+    """
+  file = concat([
+    "\u{FEFF}",
+    ags(start),
+    `"DATA","BH1","6"" FILL, wet","0.00"` + "\r\n",
+    `"DATA","BH1","6" FILL","1.00"` + "\r\n",
+    `"DATA","BH1",CLAY,"2.00"` + "\r\n",
+    `"DATA","BH1","SAND","3.00"` + "\n",
+    `"DATA","BH1","CHALK","4.0`,
+  ])
+  stdout = """
+    Faults
+      file: it starts with a byte-order mark
+      line 12: field 3 has a quote that isn't doubled, or text after its closing quote
+      line 13: field 3 isn't in double quotes
+      line 14: the line ends with LF, and not CR LF
+      line 15: the line has no CR LF at its end, so the file may be cut short
+      line 15: field 4 has no closing quote
+      line 15: GEOL_TOP "4.0" isn't a number with 2 decimal places
+
+    Borehole BH1
+      Location
+        Line  Depth
+           5  9.00 m
+      Soil layers
+        Line  Top     Soil
+          11  0.00 m  6" FILL, wet
+    !     12  1.00 m  6" FILL       FAULTY
+    !     13  2.00 m  CLAY          FAULTY
+    !     14  3.00 m  SAND          FAULTY
+    !     15  4.0 m   CHALK         FAULTY
+
+    {not_checked}
+    7 faults found.
+
+    """
+  expect_run(file, "", CommandResult { exit_code: 1, stdout }, loca_entry + geol_entry)
 }
 
 test "only printable ASCII and tabs are allowed" {

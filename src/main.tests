@@ -1,6 +1,6 @@
 // These tests run the real main on a simulated machine.
 import server/scenarios { CommandResult, run_command }
-import ./fixtures { clean_file, example_dictionary, three_boreholes }
+import ./fixtures { clean_file, example_dictionary, loca_entry, three_boreholes }
 import ./helpers { ags }
 import ./runs { expect_run, not_checked, with_files }
 
@@ -94,6 +94,26 @@ test "the exit code is 2 if nothing could be checked" with scenarios {
 test "a dictionary with a mistake is refused, with exit code 2" with scenarios {
   stderr = "agscheck: dict: line 1: LOCA has no key\n"
   expect_run("", "", CommandResult { exit_code: 2, stderr }, "group LOCA")
+}
+
+test "a dictionary whose parents form a cycle is refused" with scenarios {
+  entries = loca_entry + """
+    group SAMP
+      parent LNMC
+      key LOCA_ID SAMP_TOP
+    group LNMC
+      parent SAMP
+      key LOCA_ID SAMP_TOP
+    """
+  file = """
+    GROUP|LOCA
+    HEADING|LOCA_ID|LOCA_FDEP
+    UNIT||m
+    TYPE|ID|2DP
+    DATA|BH1|9.00
+    """
+  stderr = "agscheck: dict: line 5: SAMP descends from itself\n"
+  expect_run(ags(file), "", CommandResult { exit_code: 2, stderr }, entries)
 }
 
 test "a fault in the whole file makes the exit code 1, and marks no row" with scenarios {

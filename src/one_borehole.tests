@@ -218,6 +218,13 @@ test "the last line has both counts even if every fault is listed" with scenario
   expect_run(ags(file), "-b BH2", CommandResult { exit_code: 1, stdout })
 }
 
+test "of two IDs, the last is used" with scenarios {
+  with_files(clean_file, example_dictionary, () => {
+    ran = run_command("-d dict -b BH1 -b BH2 site.ags")
+    expect ran == run_command("-d dict -b BH2 site.ags") and ran.stdout.starts_with("Borehole BH2")
+  })
+}
+
 test "an ID that no LOCA row has gets no report" with scenarios {
   stderr = "agscheck: no LOCA row has LOCA_ID \"bh1\"\n"
   expect_run(ags(three_boreholes), "--borehole bh1", CommandResult { exit_code: 2, stderr })

@@ -1,5 +1,7 @@
+import server/scenarios { CommandResult }
 import ./dictionary as dictionaries
 import ./helpers { ags, check_file, header }
+import ./runs { expect_run, not_checked }
 
 const rules = """
   group GEOL
@@ -61,6 +63,65 @@ test "each borehole has its own rows, in order of depth" {
 
 
     """
+}
+
+test "a borehole whose key has two fields is told apart by both" with scenarios {
+  entries = """
+    group LOCA
+      key LOCA_ID LOCA_SITE
+      title Location
+      show LOCA_FDEP Depth
+    group SAMP
+      parent LOCA
+      key LOCA_ID LOCA_SITE SAMP_TOP
+      title Samples
+      show SAMP_TOP Top
+    """
+  file = """
+    GROUP|SAMP
+    HEADING|LOCA_SITE|LOCA_ID|SAMP_TOP
+    UNIT|||m
+    TYPE|X|ID|2DP
+    DATA|1|BH1|10.00
+    DATA|1|BH1|9.50
+    DATA|11|BH1|1.00
+
+    GROUP|LOCA
+    HEADING|LOCA_ID|LOCA_SITE|LOCA_FDEP
+    UNIT|||m
+    TYPE|ID|X|2DP
+    DATA|BH1|1|12.00
+    DATA|BH|11|6.00
+    """
+  stdout = """
+    Faults
+      line 7: no parent: no LOCA row has LOCA_ID "BH1", LOCA_SITE "11"
+
+    Borehole BH1, 1
+      Location
+        Line  Depth
+          13  12.00 m
+      Samples
+        Line  Top
+           6  9.50 m
+           5  10.00 m
+
+    Borehole BH, 11
+      Location
+        Line  Depth
+          14  6.00 m
+      Samples: none
+
+    Rows that match no borehole
+      Samples
+        Line  Top
+    !      7  1.00 m  FAULTY
+
+    {not_checked}
+    1 fault found.
+
+    """
+  expect_run(ags(file), "", CommandResult { exit_code: 1, stdout }, entries)
 }
 
 test "a row with a fault is marked, and its neighbors aren't" {

@@ -1,4 +1,5 @@
 import server/scenarios { CommandResult }
+import ./fixtures { loca_entry }
 import ./helpers { ags, faults_in, header }
 import ./runs { expect_run, not_checked }
 
@@ -10,6 +11,18 @@ test "a file with no borehole is told why, once" {
     "file: it has no LOCA group",
     "line 1: a GROUP line is missing here, so the rows below are in no group",
   ]
+}
+
+test "a blank file fails, and has no summary" with scenarios {
+  stdout = """
+    Faults
+      file: it has no groups
+
+    {not_checked}
+    1 fault found.
+
+    """
+  expect_run("\r\n\r\n", "", CommandResult { exit_code: 1, stdout }, loca_entry)
 }
 
 test "an export that stopped after PROJ fails" with scenarios {

@@ -1,4 +1,7 @@
-import ./helpers { faults_in, header }
+import server/scenarios { CommandResult }
+import ./fixtures { loca_entry }
+import ./helpers { ags, faults_in, header }
+import ./runs { expect_run, not_checked }
 
 const rules = "group LOCA\nkey LOCA_ID"
 const loca = header("LOCA", "LOCA_ID|LOCA_FDEP|LOCA_GL", units: "|m|m", types: "ID|2DP|3SF")
@@ -35,4 +38,87 @@ test "a loosely written number passes only under a type that fixes no format" {
     `line 8: LOCA_MC ".e3" isn't a number`,
     `line 9: LOCA_MC "1.2." isn't a number`,
   ]
+}
+
+test "numbers are judged as written, with their leading and trailing zeros" with scenarios {
+  entries = loca_entry + """
+    group TEST
+      parent LOCA
+      key LOCA_ID TEST_REF
+    """
+  file = """
+    GROUP|LOCA
+    HEADING|LOCA_ID|LOCA_FDEP
+    UNIT||m
+    TYPE|ID|2DP
+    DATA|BH1|007.50
+
+    GROUP|TEST
+    HEADING|LOCA_ID|TEST_REF|TEST_SF|TEST_DP|TEST_SCI
+    UNIT|||kPa||m/s
+    TYPE|ID|X|3SF|0DP|1SCI
+    DATA|BH1|a|0.0120|12|2.5E-9
+    DATA|BH1|b|1200|-3|0.0e0
+    DATA|BH1|c|0.0||-1.0E+3
+    DATA|BH1|d|0.012|12.0|0.5E-9
+    DATA|BH1|e|1201|1e3|2.50E-9
+    """
+  stdout = """
+    Faults
+      line 14: TEST_SF "0.012" isn't a number with 3 significant figures
+      line 14: TEST_DP "12.0" isn't a number with 0 decimal places
+      line 14: TEST_SCI "0.5E-9" isn't in scientific notation with 1 decimal place
+      line 15: TEST_SF "1201" isn't a number with 3 significant figures
+      line 15: TEST_DP "1e3" isn't a number with 0 decimal places
+      line 15: TEST_SCI "2.50E-9" isn't in scientific notation with 1 decimal place
+
+    Borehole BH1
+      Location
+        Line  Depth
+           5  007.50 m
+
+    {not_checked}
+    6 faults found.
+
+    """
+  expect_run(ags(file), "", CommandResult { exit_code: 1, stdout }, entries)
+}
+
+test "a bad date, time, angle or flag is told the form that it needs" with scenarios {
+  entries = """
+    group LOCA
+      key LOCA_ID
+      show LOCA_STAR Started
+      show LOCA_DURN
+    """
+  file = """
+    GROUP|LOCA
+    HEADING|LOCA_ID|LOCA_STAR|LOCA_DURN|LOCA_LAT|LOCA_FLAG
+    UNIT||yyyy-mm-dd|hh:mm||
+    TYPE|ID|DT|T|DMS|YN
+    DATA|BH1|2024-02-29|36:15|-51:28:52.498|y
+    DATA|BH2|2026-02-29|36:75|51.48|Yes
+    """
+  stdout = """
+    Faults
+      line 6: LOCA_STAR "2026-02-29" isn't an ISO 8601 date or time in the form of its unit, "yyyy-mm-dd"
+      line 6: LOCA_DURN "36:75" isn't an elapsed time in the form of its unit, "hh:mm"
+      line 6: LOCA_LAT "51.48" isn't an angle in degrees:minutes:seconds
+      line 6: LOCA_FLAG "Yes" isn't Y or N
+
+    Borehole BH1
+      LOCA
+        Line  Started     LOCA_DURN
+           5  2024-02-29  36:15
+
+    Borehole BH2
+      LOCA
+        Line  Started     LOCA_DURN
+    !      6  2026-02-29  36:75      FAULTY
+
+    {not_checked}
+    4 faults found.
+
+    """
+  expect_run(ags(file), "", CommandResult { exit_code: 1, stdout }, entries)
 }
