@@ -2,6 +2,7 @@
 # Checks the depths of one borehole with very many rows. Each file takes about a second, and would
 # take minutes if every pair of layers were compared, or a long depth were read again for each row.
 set -eu
+. "$(dirname "$0")/writer.sh"
 size=${ROWS:-200000}
 
 cat > dictionary <<'END'
@@ -18,17 +19,15 @@ group LNMC
   extent TOP BASE
 END
 
+functions='
+  function group(name) { header(name, "ID|REF|TOP|BASE", "||m|m", "X|X|U|U") }
+  function row(reference, top, base) { line("DATA|BH1|" reference "|" top "|" base) }
+  function borehole(end) { group("LOCA"); row("", 0, end); group("GEOL") }'
+
 # Takes the shape's name, words that each of its faults has, their number, and awk statements that
 # write it.
 expect_faults() {
-  awk -v size="$size" '
-    function line(fields) { gsub(/\|/, "\",\"", fields); printf "\"%s\"\r\n", fields }
-    function header(name) {
-      line("GROUP|" name); line("HEADING|ID|REF|TOP|BASE"); line("UNIT|||m|m"); line("TYPE|X|X|U|U")
-    }
-    function row(reference, top, base) { line("DATA|BH1|" reference "|" top "|" base) }
-    function borehole(end) { header("LOCA"); row("", 0, end); header("GEOL") }
-    BEGIN { '"$4"' }' > shape.ags
+  write_ags "$size" "$4" "$functions" > shape.ags
 
   code=0
   timeout 30 "$PROGRAM" -d dictionary shape.ags > report || code=$?
@@ -56,4 +55,4 @@ expect_faults "a very long end, and a parent with that base" "" 0 '
   for (zeros = "0"; length(zeros) < size; ) zeros = zeros zeros
   end = zeros size "." zeros "1"
   borehole(end); row(1, 0, end)
-  header("LNMC"); for (i = 0; i < size; i++) row(1, i, size)'
+  group("LNMC"); for (i = 0; i < size; i++) row(1, i, size)'

@@ -2,6 +2,7 @@
 # Checks a file far larger than a real site's, with every child above its parent. A check that
 # compared every pair of rows wouldn't finish.
 set -eu
+. "$(dirname "$0")/writer.sh"
 boreholes=${BOREHOLES:-2000}
 
 cat > dictionary <<'END'
@@ -17,25 +18,21 @@ group LNMC
   key LOCA_ID SAMP_TOP
 END
 
-awk -v boreholes="$boreholes" '
-  function line(fields) { gsub(/\|/, "\",\"", fields); printf "\"%s\"\r\n", fields }
-  function header(name, headings, units, types) {
-    line("GROUP|" name); line("HEADING|" headings); line("UNIT|" units); line("TYPE|" types)
-  }
+functions='
   function samples(more,    hole, top) {
-    for (hole = 1; hole <= boreholes; hole++)
+    for (hole = 1; hole <= size; hole++)
       for (top = 0; top < 50; top++) line("DATA|BH" hole "|" top ".50" more)
-  }
-  BEGIN {
-    header("LNMC", "LOCA_ID|SAMP_TOP|LNMC_MC", "|m|%", "ID|2DP|2SF")
-    line("DATA|BH1|50.50|9.0")
-    samples("|9.0")
-    header("SAMP", "LOCA_ID|SAMP_TOP", "|m", "ID|2DP")
-    samples("")
-    line("DATA|BH1|0.50")
-    header("LOCA", "LOCA_ID|LOCA_FDEP", "|m", "ID|2DP")
-    for (hole = 1; hole <= boreholes; hole++) line("DATA|BH" hole "|50.00")
-  }' > large.ags
+  }'
+
+write_ags "$boreholes" '
+  header("LNMC", "LOCA_ID|SAMP_TOP|LNMC_MC", "|m|%", "ID|2DP|2SF")
+  line("DATA|BH1|50.50|9.0")
+  samples("|9.0")
+  header("SAMP", "LOCA_ID|SAMP_TOP", "|m", "ID|2DP")
+  samples("")
+  line("DATA|BH1|0.50")
+  header("LOCA", "LOCA_ID|LOCA_FDEP", "|m", "ID|2DP")
+  for (hole = 1; hole <= size; hole++) line("DATA|BH" hole "|50.00")' "$functions" > large.ags
 
 code=0
 "$PROGRAM" -d dictionary large.ags > report || code=$?

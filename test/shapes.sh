@@ -2,23 +2,22 @@
 # Checks faulty files of a few megabytes in odd shapes. Each takes about a second if the work grows
 # in step with the file, and minutes if it grows with the square.
 set -eu
+. "$(dirname "$0")/writer.sh"
 size=200000
 
 printf 'group LOCA\nkey LOCA_ID\nshow LOCA_FDEP\n' > dictionary
 
+functions='
+  function group(name) { header(name, "LOCA_ID", "", "ID") }
+  function wide(start, field, end,    at) {
+    printf "\"%s\"", start
+    for (at = 0; at < size; at++) printf ",\"" field "\"", at
+    printf ",\"%s\"\r\n", end
+  }'
+
 # Takes the shape's name, its number of marked lines, and awk statements that write it.
 expect_report() {
-  awk -v size="$size" '
-    function line(fields) { gsub(/\|/, "\",\"", fields); printf "\"%s\"\r\n", fields }
-    function wide(start, field, end,    at) {
-      printf "\"%s\"", start
-      for (at = 0; at < size; at++) printf ",\"" field "\"", at
-      printf ",\"%s\"\r\n", end
-    }
-    function header(name) {
-      line("GROUP|" name); line("HEADING|LOCA_ID"); line("UNIT|"); line("TYPE|ID")
-    }
-    BEGIN { '"$3"' }' > shape.ags
+  write_ags "$size" "$3" "$functions" > shape.ags
 
   code=0
   timeout 30 "$PROGRAM" -d dictionary shape.ags > report || code=$?
@@ -38,22 +37,22 @@ expect_report "many headings, with the key first and no column to show" "$size" 
   for (i = 0; i < size; i++) line("DATA|BH1")'
 
 expect_report "one key on every row" "$size" '
-  header("LOCA"); for (i = 0; i < size; i++) line("DATA|BH1")'
+  group("LOCA"); for (i = 0; i < size; i++) line("DATA|BH1")'
 
 expect_report "a header line after every row" "$size" '
-  header("LOCA"); for (i = 0; i < size; i++) { line("DATA|BH" i); line("UNIT|") }'
+  group("LOCA"); for (i = 0; i < size; i++) { line("DATA|BH" i); line("UNIT|") }'
 
 expect_report "one group over and over" "$((size - 1))" '
-  for (i = 0; i < size; i++) { header("LOCA"); line("DATA|BH" i) }'
+  for (i = 0; i < size; i++) { group("LOCA"); line("DATA|BH" i) }'
 
 expect_report "many unknown groups" "$size" '
-  for (i = 0; i < size; i++) { header("G" i); line("DATA|BH1") }'
+  for (i = 0; i < size; i++) { group("G" i); line("DATA|BH1") }'
 
 expect_report "two unknown groups by turns" "$size" '
-  for (i = 0; i < size; i++) { header("G" i % 2); line("DATA|BH1") }'
+  for (i = 0; i < size; i++) { group("G" i % 2); line("DATA|BH1") }'
 
 expect_report "one line of stray quotes" 1 '
-  header("LOCA"); wide("DATA", "6\" casing %d", "")'
+  group("LOCA"); wide("DATA", "6\" casing %d", "")'
 
 expect_report "UTF-8 and a stray byte on every row" "$size" '
-  header("LOCA"); for (i = 0; i < size; i++) line("DATA|BH\303\205" i "\260")'
+  group("LOCA"); for (i = 0; i < size; i++) line("DATA|BH\303\205" i "\260")'
