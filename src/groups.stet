@@ -1,4 +1,8 @@
 // Gathers lines into groups, and checks that each has its header and rows of the right width.
+import ./blocks {
+  Descriptor, descriptor_of, fields_after, first_line, has_line, is_data, split_blocks, values_on,
+  word_on,
+}
 import ./data_types { DataType, declares }
 import ./faults { Fault, has_fault_at }
 import ./lines { Line, are_in_order, are_misquotes_reported }
@@ -42,23 +46,6 @@ pub fn rows_of(groups: Groups, name: Str) -> [Row] {
   claim if groups.has(name) { result == groups[name].rows } else { result.is_empty() }
 
   if groups.get(name) is some(group) { group.rows } else { [] }
-}
-
-// These are in the order that a group must have them.
-table Descriptor | word: Str {
-  group          | "GROUP"
-  headings       | "HEADING"
-  units          | "UNIT"
-  types          | "TYPE"
-  row            | "DATA"
-}
-
-fn descriptor_of(line: Line) -> Descriptor? {
-  claim every descriptor: Descriptor {
-    (result == descriptor) == (line.fields[0] == descriptor.word)
-  }
-
-  Descriptor.all.first_where(descriptor => descriptor.word == line.fields[0])
 }
 
 pub fn is_group_name(name: Str) -> Bool {
@@ -115,53 +102,6 @@ pub fn gather(lines: [Line], edit faults: List<Fault>) -> Groups {
   proof blocks_share_no_line(blocks)
   proof rows_share_no_line(groups, blocks)
   groups
-}
-
-// A block is a GROUP line, if there is one, and the lines that belong to it.
-fn split_blocks(lines: [Line]) -> List<[Line]> {
-  claim result.flat_map(block => block) == lines
-  claim every block in result { is_block(block) }
-  claim every index in 1..result.size {
-    result[index].size > 0 and is_ended_by(result[index - 1], result[index][0])
-  }
-
-  var blocks = List<[Line]>(), start = 0
-  while start < lines.size {
-    invariant if blocks.size > 0 and start < lines.size {
-      is_ended_by(blocks[blocks.size - 1], lines[start])
-    }
-
-    block = first_block(lines[start..])
-    blocks.push(block)
-    start += block.size
-  }
-
-  blocks
-}
-
-// Returns the lines of the first group. Once it has headings and a row, another HEADING line ends
-// it as a GROUP line does, so that the rows under a damaged GROUP line aren't taken for more of its
-// own.
-fn first_block(lines: [Line]) -> [Line] {
-  require lines.size > 0
-  claim result.is_prefix_of(lines) and is_block(result)
-  claim result.size == lines.size or is_ended_by(result, lines[result.size])
-
-  var has_headings = false, has_rows = false
-  for index, line in lines {
-    invariant has_headings == has_line(lines[..index], "HEADING")
-    invariant has_rows == has_data(lines[..index])
-
-    descriptor = descriptor_of(line)
-    if descriptor == :group and index > 0 or descriptor == :headings and has_headings and has_rows {
-      return lines[..index]
-    }
-
-    if descriptor == :headings { has_headings = true }
-    if descriptor is none | some(:row) { has_rows = true }
-  }
-
-  lines
 }
 
 fn add_block(edit groups: Groups, block: [Line], edit faults: List<Fault>) {
@@ -422,16 +362,6 @@ fn check_headings(line: Line, edit faults: List<Fault>) {
   }
 }
 
-fn first_line(block: [Line], wanted: Descriptor) -> read Line? {
-  claim if result is some(line) {
-    values_on(line) == fields_after(block, wanted.word)
-  } else {
-    fields_after(block, wanted.word).size == 0
-  }
-
-  block.first_where(line => descriptor_of(line) == wanted)
-}
-
 // The terms that the claims use.
 
 // A fault in the header counts, since the row's values may be misread or unchecked.
@@ -498,37 +428,9 @@ spec fn are_types_known_or_faulty(columns: [Column], block: [Line], faults: [Fau
     }
 }
 
-spec fn has_line(block: [Line], word: Str) -> Bool {
-  any line in block { word_on(line) == word }
-}
-
-spec fn word_on(line: Line) -> [u8] {
-  if line.fields.size > 0 { line.fields[0] } else { "" }
-}
-
-spec fn values_on(line: Line) -> [Text] {
-  if line.fields.size > 0 { line.fields[1..] } else { [] }
-}
-
-spec fn is_block(block: [Line]) -> Bool {
-  block.size > 0 and every index in 1..block.size { not is_ended_by(block[..index], block[index]) }
-}
-
-spec fn is_ended_by(block: [Line], next: Line) -> Bool {
-  word_on(next) == "GROUP"
-    or word_on(next) == "HEADING" and has_line(block, "HEADING") and has_data(block)
-}
-
-spec fn has_data(block: [Line]) -> Bool {
-  any line in block { is_data(line) }
-}
-
 spec fn name_on(line: Line) -> [u8] {
   if word_on(line) == "GROUP" and line.fields.size > 1 { line.fields[1] } else { "" }
 }
-
-// A line of no known kind counts as data.
-spec fn is_data(line: Line) -> Bool { word_on(line) is not "GROUP" | "HEADING" | "UNIT" | "TYPE" }
 
 spec fn lines_of(rows: [Row]) -> [Int] { rows.map(row => row.line) }
 
@@ -578,12 +480,6 @@ spec fn is_column_of(column: Column, index: Int, headings: [Text], block: [Line]
       (column.data_type == data_type)
         == (codes.size == headings.size and declares(codes[index], data_type))
     }
-}
-
-// The other fields of the first line that starts with this word.
-spec fn fields_after(block: [Line], word: Str) -> [Text] {
-  index = block.find_where(line => word_on(line) == word) else return []
-  values_on(block[index])
 }
 
 proof fn blocks_share_no_line(blocks: [[Line]]) {
