@@ -3,6 +3,7 @@ import ./data_types { fits }
 import ./depth_checks { are_all_usable, are_overlaps_faulty, fit_boreholes, is_checked }
 import ./dictionary { Dictionary, borehole_group, leads_to_boreholes }
 import ./faults { Fault, has_fault_at, in_line_order }
+import ./gathering
 import ./groups {
   Group, Groups, Row, do_all_have_rows, has_one_row_per_line, is_complete,
   are_rows_complete_or_faulty, is_faulty, rows_of,
@@ -77,18 +78,18 @@ fn check_syntax(file: [u8]) -> Checked {
 
   // The groups are gathered from all of the file's lines.
   claim before lines.read(bytes, _) { bytes == file }
-  claim before groups.gather(given, _) {
+  claim before gathering.gather(given, _) {
     any lines.read(_, _) returned all { identical(given, all) }
   }
 
-  claim any groups.gather(_, _) returned gathered { identical(result.groups, gathered) }
+  claim any gathering.gather(_, _) returned gathered { identical(result.groups, gathered) }
 
   // No fault that either step finds is dropped.
   claim every lines.read(_, left) returned _ { left.is_prefix_of(result.faults) }
-  claim every groups.gather(_, left) returned _ { left == result.faults }
+  claim every gathering.gather(_, left) returned _ { left == result.faults }
 
   var found = List<Fault>()
-  gathered = groups.gather(lines.read(file, edit found), edit found)
+  gathered = gathering.gather(lines.read(file, edit found), edit found)
   Checked { groups: gathered, faults: found }
 }
 
