@@ -48,45 +48,6 @@ pub type Dictionary { pub readonly entries: Map<Text, Entry> }
 
   claim every name, entry in @entries { are_depths_allowed(@entries, name, entry) }
 
-// With no key, every row would match every other. In a cycle, rows could vouch for each other, or
-// for themselves.
-spec fn is_usable(entries: Map<Text, Entry>, name: Str, entry: Entry) -> Bool {
-  entry.key.size > 0
-    and if entry.parent is some(parent) {
-      entries.has(parent)
-        and parent != name
-        and not descends_from(entries, name, name, entries.size)
-    }
-}
-
-spec fn are_depths_allowed(entries: Map<Text, Entry>, name: Str, entry: Entry) -> Bool {
-  setting = entry.depths else return true
-  (setting.kind == :depth) == (name == borehole_group)
-    and leads_to_boreholes(entries, name, entries.size)
-}
-
-// The ancestor is at most this many links above the group.
-spec fn descends_from(entries: Map<Text, Entry>, name: Str, ancestor: Str, links: Int) -> Bool {
-  decreases links
-
-  links > 0
-    and entries.get(name)?.parent is some(parent)
-    and (parent == ancestor or descends_from(entries, parent, ancestor, links - 1))
-}
-
-// The boreholes are at most this many links above the group, and each link checks their whole key.
-pub spec fn leads_to_boreholes(entries: Map<Text, Entry>, name: Str, links: Int) -> Bool {
-  decreases links
-
-  if name == borehole_group { return true }
-  links > 0
-    and entries.get(name)?.parent is some(parent)
-    and entries.has(parent)
-    and entries.has(borehole_group)
-    and (every heading in entries[borehole_group].key { entries[parent].key.has(heading) })
-    and leads_to_boreholes(entries, parent, links - 1)
-}
-
 // For the boreholes' group, or a name that the dictionary itself gives.
 pub fn Dictionary.entry(self, name: Str) -> read Entry {
   from self
@@ -290,4 +251,45 @@ fn check_links(entries: Map<Text, Entry>, name: Str, line: Int, purpose: Str) {
 
   message = "to {purpose}, {child} needs a parent whose key has {needed.join(" ")}"
   fail Mistake { line, message }
+}
+
+// The terms that the claims use.
+
+// With no key, every row would match every other. In a cycle, rows could vouch for each other, or
+// for themselves.
+spec fn is_usable(entries: Map<Text, Entry>, name: Str, entry: Entry) -> Bool {
+  entry.key.size > 0
+    and if entry.parent is some(parent) {
+      entries.has(parent)
+        and parent != name
+        and not descends_from(entries, name, name, entries.size)
+    }
+}
+
+spec fn are_depths_allowed(entries: Map<Text, Entry>, name: Str, entry: Entry) -> Bool {
+  setting = entry.depths else return true
+  (setting.kind == :depth) == (name == borehole_group)
+    and leads_to_boreholes(entries, name, entries.size)
+}
+
+// The ancestor is at most this many links above the group.
+spec fn descends_from(entries: Map<Text, Entry>, name: Str, ancestor: Str, links: Int) -> Bool {
+  decreases links
+
+  links > 0
+    and entries.get(name)?.parent is some(parent)
+    and (parent == ancestor or descends_from(entries, parent, ancestor, links - 1))
+}
+
+// The boreholes are at most this many links above the group, and each link checks their whole key.
+pub spec fn leads_to_boreholes(entries: Map<Text, Entry>, name: Str, links: Int) -> Bool {
+  decreases links
+
+  if name == borehole_group { return true }
+  links > 0
+    and entries.get(name)?.parent is some(parent)
+    and entries.has(parent)
+    and entries.has(borehole_group)
+    and (every heading in entries[borehole_group].key { entries[parent].key.has(heading) })
+    and leads_to_boreholes(entries, parent, links - 1)
 }

@@ -16,6 +16,8 @@ pub fn in_line_order(faults: [Fault]) -> List<Fault> {
   faults.sorted_by(fault => fault.line else 0)
 }
 
+// The terms that the claims use.
+
 pub spec fn has_fault_at(faults: [Fault], line: Int) -> Bool {
   any fault in faults { fault.line == line }
 }

@@ -16,12 +16,6 @@ pub fn key_of(row: Row, headings: [Text]) -> Key? {
   key
 }
 
-pub spec fn rows_match(a: Row, b: Row, headings: [Text]) -> Bool {
-  every heading in headings {
-    a.value(heading) is not none and a.value(heading) == b.value(heading)
-  }
-}
-
 // Returns, for each row, the index of another that has the same key. The first of them gets one
 // too, since nothing says that it's the right one.
 pub fn find_duplicates(rows: [Row], headings: [Text]) -> List<Size?> {
@@ -62,16 +56,6 @@ pub fn find_matches(rows: [Row], others: [Row], headings: [Text]) -> List<Span?>
   rows.map(row => spans.get(try key_of(row, headings)))
 }
 
-pub spec fn is_span_for(found: Span?, row: Row, others: [Row], headings: [Text]) -> Bool {
-  span = found else return every other in others { not rows_match(row, other, headings) }
-  span.first <= span.last < others.size
-    and rows_match(row, others[span.first], headings)
-    and rows_match(row, others[span.last], headings)
-    and every j, other in others {
-      if rows_match(row, other, headings) { span.first <= j <= span.last }
-    }
-}
-
 // The first and last positions at which a key is found.
 pub data Span { first: Size, last: Size }
 
@@ -87,6 +71,24 @@ fn index_keys(keys: [Key?]) -> Map<Key, Span> {
   }
 
   spans
+}
+
+// The terms that the claims use.
+
+pub spec fn rows_match(a: Row, b: Row, headings: [Text]) -> Bool {
+  every heading in headings {
+    a.value(heading) is not none and a.value(heading) == b.value(heading)
+  }
+}
+
+pub spec fn is_span_for(found: Span?, row: Row, others: [Row], headings: [Text]) -> Bool {
+  span = found else return every other in others { not rows_match(row, other, headings) }
+  span.first <= span.last < others.size
+    and rows_match(row, others[span.first], headings)
+    and rows_match(row, others[span.last], headings)
+    and every j, other in others {
+      if rows_match(row, other, headings) { span.first <= j <= span.last }
+    }
 }
 
 spec fn is_index_of(spans: Map<Key, Span>, keys: [Key?]) -> Bool {

@@ -1,5 +1,7 @@
 // Decides what the summary lists: which rows go under each borehole, which are marked, and which
 // are only counted.
+part proofs/layout
+
 import ./dictionary { Dictionary, SummaryColumn, borehole_group }
 import ./faults { Fault, has_fault_at }
 import ./groups { Groups, Row, is_faulty, rows_of }
@@ -296,33 +298,4 @@ spec fn rows_at(section: Map<Key?, List<Listed>>, place: Key?) -> [Listed] {
 spec fn is_marked_by(listed: Listed, faulty: Set<Int>) -> Bool {
   (listed.fault_line is not none)
     == (faulty.has(listed.row.line) or any line in listed.row.header.lines { faulty.has(line) })
-}
-
-proof fn places_agree(boreholes: Set<Key>, borehole_rows: [Row], headings: [Text]) {
-  require are_keys_of(boreholes, borehole_rows, headings)
-  claim every row: Row {
-    every place: Key? {
-      is_placed_at(row, place, headings, boreholes)
-        == belongs_under(row, place, borehole_rows, headings)
-    }
-  }
-}
-
-proof fn has_a_place(row: Row, headings: [Text], boreholes: Set<Key>, all_places: [Key?]) {
-  require every place: Key? {
-    all_places.has(place) == (if place is some(key) { boreholes.has(key) })
-  }
-
-  claim any place in all_places { is_placed_at(row, place, headings, boreholes) }
-
-  prove all_places.has(none)
-  prove every key in boreholes { all_places.has(key) }
-}
-
-proof fn counts_add_up(runs: [[Row]]) {
-  claim every row: Row {
-    runs.sum(run => run.count_of(row)) == runs.flat_map(run => run).count_of(row)
-  }
-
-  if runs.size > 0 { counts_add_up(runs[..runs.size - 1]) }
 }

@@ -152,6 +152,8 @@ fn read_field(text: Str) -> Field {
   }
 }
 
+// The terms that the claims use.
+
 pub spec fn are_misquotes_reported(lines: [Line], faults: [Fault]) -> Bool {
   every line in lines {
     if line.is_misquoted { has_fault_at(faults, line.number) }

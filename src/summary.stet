@@ -140,6 +140,8 @@ fn cell(row: Row, heading: Str) -> Text {
   if column.unit.is_empty() or is_format { value } else { "{value} {column.unit}" }
 }
 
+// The terms that the claims use.
+
 spec fn is_other_borehole(part: Part, id: Str?) -> Bool {
   id is some(wanted) and part.borehole is some([other]) and other != wanted
 }

@@ -52,6 +52,8 @@ fn row_faults(row: Row) -> List<Fault> {
   faults
 }
 
+// The terms that the claims use.
+
 pub spec fn has_bad_value_at(groups: Groups, line: Int) -> Bool {
   any _, group in groups { has_bad_row_at(group.rows, line) }
 }
