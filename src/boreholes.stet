@@ -1,7 +1,7 @@
 // Cuts a report down to one borehole, by leaving out only what is another's.
 import ./dictionary { Dictionary, borehole_group }
 import ./faults { Fault }
-import ./groups { Groups, Row, has_one_row_per_line, rows_of }
+import ./groups { Groups, Row, do_same_line_rows_agree, rows_of }
 import ./validation { Checked }
 
 // Says why there can be no report on this borehole, or returns none if there can.
@@ -17,8 +17,8 @@ pub fn refusal(groups: Groups, dictionary: Dictionary, id: Str) -> Text? {
 }
 
 // Returns the faults that the borehole's report lists. One that's no borehole's may be this one's.
-pub fn faults_of(checked: Checked, dictionary: Dictionary, id: Str) -> List<Fault> {
-  proved require has_one_row_per_line(checked.groups)
+pub fn listed_faults(checked: Checked, dictionary: Dictionary, id: Str) -> List<Fault> {
+  proved require do_same_line_rows_agree(checked.groups)
 
   // A fault is left out only if it's another borehole's.
   claim result == checked.faults.filter(fault => {

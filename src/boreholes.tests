@@ -22,7 +22,7 @@ const loca = header("LOCA", "HOLE", types: "ID") + "DATA|BH1\nDATA|TP 1\n"
 fn numbered(name: Str) -> Text { header(name, "REF|HOLE", types: "0DP|ID") }
 
 fn listed_lines(file: Str, id: Str) -> List<Int?> {
-  faults_of(check_file(file, rules), dictionaries.parse(rules), id).map(fault => fault.line)
+  listed_faults(check_file(file, rules), dictionaries.parse(rules), id).map(fault => fault.line)
 }
 
 fn refusal_of(shorthand: Str, id: Str, text: Str = rules) -> Text? {

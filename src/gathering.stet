@@ -5,8 +5,8 @@ import ./block_checks { check_order, check_widths }
 import ./blocks { descriptor_of, fields_after, is_data, split_blocks, values_on, word_on }
 import ./faults { Fault, has_fault_at }
 import ./groups {
-  Group, Groups, Header, Row, are_rows_complete_or_faulty, do_all_have_rows, has_one_row_per_line,
-  has_typed_values, is_faulty, rows_of,
+  Group, Groups, Header, Row, are_rows_complete_or_faulty, do_all_have_rows,
+  do_same_line_rows_agree, has_typed_values, is_faulty, rows_of,
 }
 import ./headers { is_header_of, name_on, read_header, read_name }
 import ./lines { Line, are_in_order, are_misquotes_reported }
@@ -15,7 +15,7 @@ pub fn gather(lines: [Line], edit faults: List<Fault>) -> Groups {
   proved require are_misquotes_reported(lines, faults), are_in_order(lines)
   claim (old faults).is_prefix_of(faults)
   claim are_rows_complete_or_faulty(result, faults)
-  claim has_one_row_per_line(result)
+  claim do_same_line_rows_agree(result)
   claim if faults.is_empty() { result.size > 0 and do_all_have_rows(result) }
   spec expected = split_blocks(lines)
 
@@ -55,7 +55,7 @@ pub fn gather(lines: [Line], edit faults: List<Fault>) -> Groups {
   }
 
   proof blocks_share_no_line(blocks)
-  proof rows_share_no_line(groups, blocks)
+  proof same_line_rows_agree(groups, blocks)
   groups
 }
 

@@ -22,11 +22,11 @@ pub fn Row.value(self, heading: Str) -> Str? {
 
   claim if every column in @header.columns { column.heading != heading } { result is none }
 
-  @values[try @position(heading)]
+  @values[try @column_index(heading)]
 }
 
 // Looks only as far as the row goes, so that a short row costs little under a wide header.
-pub fn Row.position(self, heading: Str) -> Size? {
+pub fn Row.column_index(self, heading: Str) -> Size? {
   @header.columns.first_items(@values.size).find_where(column => column.heading == heading)
 }
 
@@ -71,8 +71,8 @@ pub spec fn do_all_have_rows(groups: Groups) -> Bool {
   every _, group in groups { group.rows.size > 0 }
 }
 
-// No line is read in two ways, so it can't be the row of two boreholes.
-pub spec fn has_one_row_per_line(groups: Groups) -> Bool {
+// Any two rows that come from one line have the same values, so a line can't be two boreholes'.
+pub spec fn do_same_line_rows_agree(groups: Groups) -> Bool {
   every _, group in groups {
     every _, other in groups {
       every a in group.rows {

@@ -1,4 +1,4 @@
-// The checks that need the dictionary. They run once the whole file has been read.
+// Checks that the dictionary names each group, and then its rows' keys and their links to parents.
 import ./dictionary { Dictionary, borehole_group }
 import ./faults { Fault, has_fault_at }
 import ./groups { Group, Groups, Row, rows_of }
@@ -6,7 +6,7 @@ import ./keys { rows_match }
 
 pub fn check_all(groups: Groups, dictionary: Dictionary) -> List<Fault> {
   claim every line: Int {
-    has_fault_at(result, line) == is_unmatched_at(groups, dictionary, line)
+    has_fault_at(result, line) == breaks_dictionary_at(groups, dictionary, line)
   }
 
   claim if result.is_empty() { groups.is_empty() or groups.has(borehole_group) }
@@ -140,7 +140,9 @@ fn describe_key(row: Row, headings: [Text]) -> Text {
 
 // The terms that the claims use.
 
-pub spec fn is_unmatched_at(groups: Groups, dictionary: Dictionary, line: Int) -> Bool {
+// The line starts a group that's unknown or lacks a key heading, or has a row with a padded key, a
+// duplicate or no parent.
+pub spec fn breaks_dictionary_at(groups: Groups, dictionary: Dictionary, line: Int) -> Bool {
   any name, group in groups { breaks_entry_at(groups, dictionary, name, group, line) }
 }
 

@@ -3,18 +3,18 @@ import printf
 import ./boreholes
 import ./dictionary { Dictionary }
 import ./faults { Fault }
-import ./groups { has_one_row_per_line }
+import ./groups { do_same_line_rows_agree }
 import ./summary
 import ./validation { Checked }
 
 // With an ID, the report is cut down to that borehole.
 pub fn write(checked: Checked, dictionary: Dictionary, id: Str? = none) -> Text {
-  proved require has_one_row_per_line(checked.groups)
+  proved require do_same_line_rows_agree(checked.groups)
   claim terminates
 
-  // Every fault is printed, or else each of the borehole's. The whole file's mark the summary.
+  // Every fault is printed, unless it's another borehole's. The whole file's mark the summary.
   spec printed = if id is some(wanted) {
-    boreholes.faults_of(checked, dictionary, wanted)
+    boreholes.listed_faults(checked, dictionary, wanted)
   } else {
     checked.faults
   }
@@ -35,11 +35,11 @@ pub fn write(checked: Checked, dictionary: Dictionary, id: Str? = none) -> Text 
     )
   }
 
-  own = id.map(wanted => boreholes.faults_of(checked, dictionary, wanted))
-  var text = write_faults(own else checked.faults)
+  listed = id.map(wanted => boreholes.listed_faults(checked, dictionary, wanted))
+  var text = write_faults(listed else checked.faults)
   text.add(summary.write(checked, dictionary, id))
   text.add("Not checked: the standard dictionary, pick lists, record links and file attachments.\n")
-  text.add(write_verdict(checked.faults.size, own?.size))
+  text.add(write_verdict(checked.faults.size, listed?.size))
   text
 }
 

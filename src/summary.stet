@@ -132,7 +132,7 @@ fn cells(listed: Listed, shown: [SummaryColumn]) -> List<Text> {
 
 // The unit goes with each value, since a repeated group may change it.
 fn cell(row: Row, heading: Str) -> Text {
-  index = row.position(heading) else return "?"
+  index = row.column_index(heading) else return "?"
   column = row.header.columns[index]
   value = row.values[index]
   if value.is_empty() { return "-" }

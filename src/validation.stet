@@ -7,12 +7,12 @@ import ./dictionary { Dictionary, borehole_group, leads_to_boreholes }
 import ./faults { Fault, has_fault_at, in_line_order }
 import ./gathering
 import ./groups {
-  Group, Groups, Row, do_all_have_rows, has_one_row_per_line, is_complete,
+  Group, Groups, Row, do_all_have_rows, do_same_line_rows_agree, is_complete,
   are_rows_complete_or_faulty, is_faulty, rows_of,
 }
 import ./keys { rows_match }
 import ./lines
-import ./relations { is_unmatched_at }
+import ./relations { breaks_dictionary_at }
 import ./values { has_bad_value_at }
 
 pub data Checked { groups: Groups, faults: List<Fault> }
@@ -41,7 +41,7 @@ pub fn validate(file: [u8], dictionary: Dictionary) -> Checked {
 
   spec syntax = check_syntax(file)
   claim identical(result.groups, syntax.groups)
-  claim has_one_row_per_line(result.groups)
+  claim do_same_line_rows_agree(result.groups)
 
   // Every fault that a check finds is in the list, once.
   spec depth_faults = depth_checks.check_all(syntax.groups, dictionary)
@@ -58,7 +58,7 @@ pub fn validate(file: [u8], dictionary: Dictionary) -> Checked {
     has_fault_at(result.faults, line)
       == (has_fault_at(syntax.faults, line)
         or has_bad_value_at(result.groups, line)
-        or is_unmatched_at(result.groups, dictionary, line)
+        or breaks_dictionary_at(result.groups, dictionary, line)
         or has_fault_at(depth_faults, line))
   }
 
@@ -75,7 +75,7 @@ pub fn validate(file: [u8], dictionary: Dictionary) -> Checked {
 
 fn check_syntax(file: [u8]) -> Checked {
   claim are_rows_complete_or_faulty(result.groups, result.faults)
-  claim has_one_row_per_line(result.groups)
+  claim do_same_line_rows_agree(result.groups)
   claim if result.faults.is_empty() { result.groups.size > 0 and do_all_have_rows(result.groups) }
 
   // The groups are gathered from all of the file's lines.

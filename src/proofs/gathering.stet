@@ -28,7 +28,7 @@ proof fn blocks_share_no_line(blocks: [[Line]]) {
   if blocks.size > 0 { blocks_share_no_line(blocks[..blocks.size - 1]) }
 }
 
-proof fn rows_share_no_line(groups: Groups, blocks: [[Line]]) {
+proof fn same_line_rows_agree(groups: Groups, blocks: [[Line]]) {
   require is_each_line_in_one_place(blocks)
   require every _, group in groups {
     every row in group.rows {
@@ -36,5 +36,5 @@ proof fn rows_share_no_line(groups: Groups, blocks: [[Line]]) {
     }
   }
 
-  claim has_one_row_per_line(groups)
+  claim do_same_line_rows_agree(groups)
 }

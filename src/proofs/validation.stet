@@ -11,7 +11,7 @@ proof fn unreported_rows_are_sound(
   require every line: Int {
     if has_fault_at(syntax, line)
         or has_bad_value_at(groups, line)
-        or is_unmatched_at(groups, dictionary, line) {
+        or breaks_dictionary_at(groups, dictionary, line) {
       has_fault_at(faults, line)
     }
   }
@@ -44,8 +44,8 @@ proof fn passing_row_is_sound(
 
   require name != "" and is_complete(row, group)
   require not has_bad_value_at(groups, row.line)
-  require not is_unmatched_at(groups, dictionary, row.line)
-  require not is_unmatched_at(groups, dictionary, row.header.line)
+  require not breaks_dictionary_at(groups, dictionary, row.line)
+  require not breaks_dictionary_at(groups, dictionary, row.header.line)
 
   claim is_sound(groups, dictionary, name, index)
 
