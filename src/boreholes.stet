@@ -1,4 +1,4 @@
-// Cuts a report down to one borehole, by leaving out only what is another's.
+// Cuts a report down to one borehole, by hiding only what is another's.
 import ./dictionary { Dictionary, borehole_group }
 import ./faults { Fault }
 import ./groups { Groups, Row, do_same_line_rows_agree, rows_of }
@@ -20,7 +20,7 @@ pub fn refusal(groups: Groups, dictionary: Dictionary, id: Str) -> Text? {
 pub fn listed_faults(checked: Checked, dictionary: Dictionary, id: Str) -> List<Fault> {
   proved require do_same_line_rows_agree(checked.groups)
 
-  // A fault is left out only if it's another borehole's.
+  // A fault is hidden only if it's another borehole's.
   claim result == checked.faults.filter(fault => {
     not (fault.line is some(line) and has_other_row_at(checked.groups, dictionary, id, line))
   })

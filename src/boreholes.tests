@@ -29,7 +29,7 @@ fn refusal_of(shorthand: Str, id: Str, text: Str = rules) -> Text? {
   refusal(check_file(ags(shorthand), text).groups, dictionaries.parse(text), id)
 }
 
-test "a row's faults are left out only if it has another borehole's ID, as written" {
+test "a row's faults are hidden only if it has another borehole's ID, as written" {
   rows = "DATA|a|BH1\nDATA|b|BH10\nDATA|c|bh1\nDATA|d|BH1 \nDATA|e|TP 1\nDATA|BH1|"
   file = ags(loca + numbered("SAMP") + rows)
   expect listed_lines(file, "BH1") == [11, 12, 12, 13, 13, 14, 14, 14, 16, 16]

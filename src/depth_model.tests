@@ -29,7 +29,7 @@ table Use | setting: Str | headings: Str {
 
 data Rule { name: Text, parent: Text?, use: Use }
 
-// `cells` and `units` are by heading, and leave out a column that's missing.
+// `cells` and `units` are by heading, and have nothing for a column that's missing.
 data Record {
   line: Int,
   rule: Rule,

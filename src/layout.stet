@@ -90,15 +90,15 @@ pub fn arrange(checked: Checked, dictionary: Dictionary) -> List<Part> {
   parts
 }
 
-// Returns the rows that are in none of the dictionary's groups, in a run for each header.
-pub fn left_out(groups: Groups, dictionary: Dictionary) -> List<[Row]> {
+// A row is ungrouped if it's in none of the dictionary's groups. Each header's rows make one run.
+pub fn ungrouped_runs(groups: Groups, dictionary: Dictionary) -> List<[Row]> {
   from groups
   claim every run in result { run.size > 0 }
 
   // Each row of an unknown group is in the runs once, and no row of a known group is.
   claim every row: Row {
     result.sum(run => run.count_of(row))
-      == groups.keys().sum(name => unknown_rows(groups, dictionary, name).count_of(row))
+      == groups.keys().sum(name => ungrouped_rows(groups, dictionary, name).count_of(row))
   }
 
   claim result.is_empty()
@@ -109,7 +109,7 @@ pub fn left_out(groups: Groups, dictionary: Dictionary) -> List<[Row]> {
   for done, name in names {
     invariant every row: Row {
       runs.sum(run => run.count_of(row))
-        == names[..done].sum(each => unknown_rows(groups, dictionary, each).count_of(row))
+        == names[..done].sum(each => ungrouped_rows(groups, dictionary, each).count_of(row))
     }
 
     if not dictionary.entries.has(name) { runs.append(by_header(rows_of(groups, name))) }
@@ -250,7 +250,7 @@ spec fn is_listing_for(listing: Listing, place: Key?, checked: Checked, headings
   is_permutation(rows_in(listing.rows), expected) and are_marked_by(listing.rows, checked.faults)
 }
 
-spec fn unknown_rows(groups: Groups, dictionary: Dictionary, name: Str) -> [Row] {
+spec fn ungrouped_rows(groups: Groups, dictionary: Dictionary, name: Str) -> [Row] {
   if dictionary.entries.has(name) { [] } else { rows_of(groups, name) }
 }
 

@@ -127,7 +127,7 @@ fn expected_table(site: Site, rule: Rule, borehole: Text?, faults: [Found]) -> L
   [rule.name, "Line {rule.shown.join(" ")}"] + rows.sorted_by(row => row.0).map(row => row.1)
 }
 
-fn expected_left_out(site: Site) -> List<Text> {
+fn expected_ungrouped(site: Site) -> List<Text> {
   site.blocks.filter(block => rule_for(site, block.name) is none).map(block => {
     match block.records {
       [only] => "! 1 row on line {only.line}"
@@ -139,8 +139,8 @@ fn expected_left_out(site: Site) -> List<Text> {
 fn expected_summary(site: Site, faults: [Found], id: Str?) -> List<Text> {
   rules = site.rules.filter(rule => rule.name == "LOCA")
     + site.rules.filter(rule => rule.name != "LOCA" and not rule.shown.is_empty())
-  left_out = expected_left_out(site)
-  nothing = if left_out.is_empty() { "none" } else { `none found (see "Rows in no known group")` }
+  ungrouped = expected_ungrouped(site)
+  nothing = if ungrouped.is_empty() { "none" } else { `none found (see "Rows in no known group")` }
   var lines = List<Text>()
   for borehole in Set.of(records_of(site, "LOCA").filter_map(record => borehole_of(site, record))) {
     if id is some(wanted) and borehole != wanted { continue }
@@ -154,7 +154,7 @@ fn expected_summary(site: Site, faults: [Found], id: Str?) -> List<Text> {
   unplaced = rules.flat_map(rule => expected_table(site, rule, none, faults))
   if not unplaced.is_empty() { lines.append(["Rows that match no borehole"] + unplaced) }
 
-  if not left_out.is_empty() { lines.append(["Rows in no known group"] + left_out) }
+  if not ungrouped.is_empty() { lines.append(["Rows in no known group"] + ungrouped) }
   lines
 }
 

@@ -243,7 +243,7 @@ test "the option is refused if LOCA's key has two headings" with scenarios {
   expect_run(ags(file), "-b BH1", CommandResult { exit_code: 2, stderr }, rules)
 }
 
-test "a faulty header still marks the rows, and rows that are left out are counted" with scenarios {
+test "a faulty header still marks the rows, and ungrouped rows are counted" with scenarios {
   file = """
     GROUP|LOCA
     HEADING|LOCA_ID|LOCA_FDEP

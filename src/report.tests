@@ -6,12 +6,12 @@ import ./helpers { ags, check_file, report_on }
 
 data Listed { line: Int, borehole: Text?, is_marked: Bool }
 
-const left_out_heading = "Rows in no known group\n"
+const ungrouped_heading = "Rows in no known group\n"
 
 // Reads the rows of the summary back from the printed report.
 fn listed_rows(report: Str) -> List<Listed> {
   var rows = List<Listed>(), borehole: Text? = none
-  for text in report.cut_text(left_out_heading).0.lines() {
+  for text in report.cut_text(ungrouped_heading).0.lines() {
     if text.strip_prefix("Borehole ") is some(name) { borehole = name }
     if text == "Rows that match no borehole" { borehole = none }
     if text.trim_prefix("!").words().first()?.to_int() is some(line) and not text[0].is_digit() {
@@ -121,7 +121,7 @@ test "a lost quote is a fault on its line, and no row that's listed for that lin
   }
 }
 
-test "without any one of its header lines, a group's rows are marked or left out" {
+test "without any one of its header lines, a group's rows are marked or ungrouped" {
   lines = clean_file.split_inclusive('\n')
 
   // The soil layers' header is on lines 14 to 17, so their rows move up to lines 17 to 20.
@@ -240,9 +240,9 @@ test "whatever header lines a group has, its rows are listed, and marked unless 
   }
 }
 
-// The lines of the file that are counted as left out, if each group's rows are side by side.
+// The lines of the file that are counted as ungrouped, if each group's rows are side by side.
 fn counted_lines(report: Str) -> List<Int> {
-  part = report.cut_text(left_out_heading).1 else return []
+  part = report.cut_text(ungrouped_heading).1 else return []
   part.cut_text("\n\n").0.lines().flat_map(text => {
     numbers = text.words().filter_map(word => word.to_int())
     lines = List.filled_by(numbers[0], index => numbers[1] + index)

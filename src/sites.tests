@@ -105,7 +105,7 @@ fn some_of(edit rng: Rng, items: [Text], most: Int) -> List<Text> {
 pub fn draw(edit rng: Rng, damage_rate: F64) -> Site {
   var site = Site { rules: draw_rules(edit rng), damage_rate }
 
-  // A group may be left out of the file, or repeated, and MISC and GOEL aren't in the dictionary.
+  // A group may be missing from the file, or repeated, and MISC and GOEL aren't in the dictionary.
   var names = List<Text>()
   for rule in site.rules {
     if rng.chance(0.9) { names.push(rule.name) }

@@ -9,32 +9,32 @@ import ./validation { Checked }
 
 const faulty_mark = "!"
 const unplaced_heading = "Rows that match no borehole\n"
-const left_out_title = "Rows in no known group"
+const ungrouped_title = "Rows in no known group"
 
 // With an ID, the other boreholes aren't printed. A row that matches no borehole, or is in no known
 // group, may be this one's, so those stay.
 pub fn write(checked: Checked, dictionary: Dictionary, id: Str? = none) -> Text {
-  // A part is left out only if it's another borehole's.
-  spec runs = layout.left_out(checked.groups, dictionary)
+  // A part is hidden only if it's another borehole's.
+  spec runs = layout.ungrouped_runs(checked.groups, dictionary)
   claim result
     == layout.arrange(checked, dictionary)
         .filter(part => not is_other_borehole(part, id))
         .flat_map(part => write_part(part, runs.size > 0).into_bytes())
-      + write_left_out(runs).bytes
+      + write_ungrouped(runs).bytes
 
-  left_out = layout.left_out(checked.groups, dictionary)
-  has_left_out = not left_out.is_empty()
+  ungrouped = layout.ungrouped_runs(checked.groups, dictionary)
+  has_ungrouped = not ungrouped.is_empty()
   var text = ""
   for part in layout.arrange(checked, dictionary) {
     if id is some(wanted) and part.borehole is some([key]) and key != wanted { continue }
-    text.add(write_part(part, has_left_out))
+    text.add(write_part(part, has_ungrouped))
   }
 
-  text.add(write_left_out(left_out))
+  text.add(write_ungrouped(ungrouped))
   text
 }
 
-fn write_left_out(runs: [[Row]]) -> Text {
+fn write_ungrouped(runs: [[Row]]) -> Text {
   require every run in runs { run.size > 0 }
   claim runs.is_empty()
     or result
@@ -43,7 +43,7 @@ fn write_left_out(runs: [[Row]]) -> Text {
         + "\n".bytes
 
   if runs.is_empty() { return "" }
-  var text = "{left_out_title}\n"
+  var text = "{ungrouped_title}\n"
   for run in runs { text.add(write_run(run)) }
   text.add("\n")
   text
@@ -59,28 +59,28 @@ fn write_run(rows: [Row]) -> Text {
   "{faulty_mark} {rows.size.with_noun("row")} on {lines}\n"
 }
 
-fn write_part(part: Part, has_left_out: Bool) -> Text {
+fn write_part(part: Part, has_ungrouped: Bool) -> Text {
   // A listing is skipped only if it has no rows.
   spec with_rows = part.listings.filter(listing => not listing.rows.is_empty())
   claim if part.borehole is some(key) {
     result
-      == write_heading(key).bytes + write_listings(part.listings, has_left_out).bytes + "\n".bytes
+      == write_heading(key).bytes + write_listings(part.listings, has_ungrouped).bytes + "\n".bytes
   } else if with_rows.size > 0 {
     result
       == unplaced_heading.bytes
-        + with_rows.flat_map(listing => write_listing(listing, has_left_out).into_bytes())
+        + with_rows.flat_map(listing => write_listing(listing, has_ungrouped).into_bytes())
         + "\n".bytes
   }
 
   if part.borehole is some(key) {
-    return "{write_heading(key)}{write_listings(part.listings, has_left_out)}\n"
+    return "{write_heading(key)}{write_listings(part.listings, has_ungrouped)}\n"
   }
 
   listings = part.listings.filter(listing => not listing.rows.is_empty())
   if listings.is_empty() {
     ""
   } else {
-    "{unplaced_heading}{write_listings(listings, has_left_out)}\n"
+    "{unplaced_heading}{write_listings(listings, has_ungrouped)}\n"
   }
 }
 
@@ -88,22 +88,22 @@ fn write_heading(borehole: Key) -> Text {
   "Borehole {printf.replace_control_chars(borehole.join(", "))}\n"
 }
 
-fn write_listings(listings: [Listing], has_left_out: Bool) -> Text {
-  claim result == listings.flat_map(listing => write_listing(listing, has_left_out).into_bytes())
+fn write_listings(listings: [Listing], has_ungrouped: Bool) -> Text {
+  claim result == listings.flat_map(listing => write_listing(listing, has_ungrouped).into_bytes())
 
   var text = ""
-  for listing in listings { text.add(write_listing(listing, has_left_out)) }
+  for listing in listings { text.add(write_listing(listing, has_ungrouped)) }
   text
 }
 
-fn write_listing(listing: Listing, has_left_out: Bool) -> Text {
+fn write_listing(listing: Listing, has_ungrouped: Bool) -> Text {
   claim listing.rows.is_empty()
     or result.ends_with(unicode.format_table(table_of(listing), [:left, :right]))
-  claim if listing.rows.is_empty() { result.ends_with(": none\n") == not has_left_out }
+  claim if listing.rows.is_empty() { result.ends_with(": none\n") == not has_ungrouped }
 
   title = printf.replace_control_chars(listing.title)
   if listing.rows.is_empty() {
-    if has_left_out { return "  {title}: none found (see \"{left_out_title}\")\n" }
+    if has_ungrouped { return "  {title}: none found (see \"{ungrouped_title}\")\n" }
     return "  {title}: none\n"
   }
 

@@ -185,7 +185,7 @@ test "layers under a misspelled or missing GROUP line are counted, and not said 
     """)
 }
 
-test "each group with rows left out has its own line, in the file's order, and they come last" {
+test "each group with ungrouped rows has its own line, in the file's order, and they come last" {
   misspelled = geol.replace("GROUP|GEOL", "GROUP|GOEL")
   nameless = geol.replace("GROUP|GEOL", "")
   layer = "DATA|BH9|0.00|PEAT\n"
@@ -206,7 +206,7 @@ test "each group with rows left out has its own line, in the file's order, and t
     """)
 }
 
-test "rows that are left out are counted even if the file has no borehole" {
+test "ungrouped rows are counted even if the file has no borehole" {
   expect summary_of(loca.replace("GROUP|LOCA", "GROUP|LOCO") + "\nDAT|BH2||")
     == "Rows in no known group\n! 2 rows on lines 5 to 7\n\n"
 }
@@ -215,7 +215,7 @@ test "an unknown group with no rows adds nothing to the summary" {
   expect summary_of(loca + geol.replace("GROUP|GEOL", "GROUP|ISPT")) == summary_of(loca)
 }
 
-test "a group that the dictionary names but doesn't show isn't left out" {
+test "a group that the dictionary names but doesn't show has no ungrouped rows" {
   project = "GROUP|PROJ\nHEADING|PROJ_ID\nUNIT|\nTYPE|ID\nDATA|P1"
   expect summary_of(loca + project).ends_with("  Layers: none\n\n")
 }
