@@ -8,86 +8,70 @@ import ./groups { Groups, Row, is_faulty, rows_of }
 import ./keys { Key, key_of, rows_match }
 import ./validation { Checked }
 
-// `borehole` is none in the last part, which has the rows that match no borehole.
-pub data Part { borehole: Key?, listings: List<Listing> }
+// What the summary has under one borehole's name. `borehole` is none in the last section, which has
+// the rows that match no borehole.
+pub data Section { borehole: Key?, listings: List<Listing> }
 
-// The rows that one group has in a part, in the order that they're printed.
+// The rows that one group has in a section, in the order that they're printed.
 pub data Listing { group: Text, title: Text, shown: List<SummaryColumn>, rows: List<Listed> }
 
 // `fault_line` is the row's own line if that has a fault, or else the first such line of its
 // header.
 pub data Listed { row: read Row, fault_line: Int? }
 
-pub fn arrange(checked: Checked, dictionary: Dictionary) -> List<Part> {
+// One group's rows, by the borehole that each goes under.
+data Split { group: Text, by_borehole: Map<Key?, List<Listed>> }
+
+// In this module, `headings` names LOCA's key fields, and a Key has a borehole's values for them.
+pub fn arrange(checked: Checked, dictionary: Dictionary) -> List<Section> {
   from checked
   spec borehole_rows = rows_of(checked.groups, borehole_group)
   spec headings = dictionary.entries[borehole_group].key
 
-  // Each row belongs under one part, and each part lists each summarized group once.
-  claim result.all_distinct(part => part.borehole)
+  // Each row belongs in one section, and each section lists each summarized group once.
+  claim result.all_distinct(section => section.borehole)
   claim every row: Row {
-    any part in result { belongs_under(row, part.borehole, borehole_rows, headings) }
-  }
-
-  claim every part in result {
-    part.listings.map(listing => listing.group) == summarized_groups(dictionary)
-  }
-
-  claim every part in result {
-    every listing in part.listings { is_listing_for(listing, part.borehole, checked, headings) }
-  }
-
-  key = dictionary.entry(borehole_group).key
-  boreholes = find_boreholes(rows_of(checked.groups, borehole_group), key)
-  faulty = faulty_lines(checked.faults)
-  proof places_agree(boreholes, borehole_rows, headings)
-
-  names = summarized_groups(dictionary)
-  sections = names.map(name => group_rows(rows_of(checked.groups, name), key, boreholes, faulty))
-  all_places = places(boreholes)
-  var parts = List<Part>()
-  for done, place in all_places {
-    invariant parts.size == done and every at, part in parts { part.borehole == all_places[at] }
-    invariant every part in parts { part.listings.map(listing => listing.group) == names }
-    invariant every part in parts {
-      every listing in part.listings { is_listing_for(listing, part.borehole, checked, headings) }
-    }
-
-    var listings = List<Listing>()
-    for index, name in names {
-      invariant listings.map(listing => listing.group) == names[..index]
-      invariant every listing in listings { is_listing_for(listing, place, checked, headings) }
-
-      found: List<Listed> = if sections[index].get(place) is some(rows) { copy rows } else { [] }
-      prove rows_in(found) == rows_of(checked.groups, name)
-        .filter(row => belongs_under(row, place, borehole_rows, headings))
-      prove identical(found, rows_at(sections[index], place))
-        and are_marked_by(found, checked.faults)
-
-      entry = dictionary.entry(name)
-      listing = Listing {
-        group: name,
-        title: entry.title else name,
-        shown: entry.shown,
-        rows: in_order(found, entry.shown),
-      }
-
-      prove is_listing_for(listing, place, checked, headings)
-      listings.push(listing)
-    }
-
-    parts.push(Part { borehole: place, listings })
-  }
-
-  prove every row: Row {
-    any part in parts { belongs_under(row, part.borehole, borehole_rows, headings) }
-  } by {
-    prove any place in all_places { is_placed_at(row, place, headings, boreholes) } by {
-      has_a_place(row, headings, boreholes, all_places)
+    any section in result {
+      belongs_under(row, section.borehole, borehole_rows, headings)
     }
   }
 
-  parts
+  claim every section in result {
+    section.listings.map(listing => listing.group) == summarized_groups(dictionary)
+  }
+
+  claim every section in result {
+    every listing in section.listings {
+      is_listing_for(listing, section.borehole, checked, headings)
+    }
+  }
+
+  boreholes = find_boreholes(checked.groups, dictionary)
+  splits = split_groups(checked, dictionary, boreholes)
+  sections = section_keys(boreholes).map(borehole => Section {
+    borehole,
+    listings: splits.map(split => {
+      listing_of(split.group, split.by_borehole.get(borehole) else [], dictionary)
+    }),
+  })
+
+  proof every_row_has_a_section(sections, boreholes, borehole_rows, headings)
+  proof listings_are_right(sections, splits, checked, headings)
+  sections
+}
+
+fn listing_of(group: Str, take rows: List<Listed>, dictionary: Dictionary) -> Listing {
+  from rows
+  require dictionary.entries.has(group)
+  claim is_listing_of(result, group, old rows)
+
+  entry = dictionary.entry(group)
+  Listing {
+    group,
+    title: entry.title else group,
+    shown: entry.shown,
+    rows: in_order(rows, entry.shown),
+  }
 }
 
 // A row is ungrouped if it's in none of the dictionary's groups. Each header's rows make one run.
@@ -144,58 +128,82 @@ fn summarized_groups(dictionary: Dictionary) -> List<Text> {
   names
 }
 
-fn find_boreholes(rows: [Row], headings: [Text]) -> Set<Key> {
-  claim are_keys_of(result, rows, headings)
+fn find_boreholes(groups: Groups, dictionary: Dictionary) -> Set<Key> {
+  claim are_keys_of(result, rows_of(groups, borehole_group), dictionary.entries[borehole_group].key)
 
+  headings = dictionary.entry(borehole_group).key
   var boreholes = Set<Key>()
-  for row in rows {
+  for row in rows_of(groups, borehole_group) {
     if key_of(row, headings) is some(key) { boreholes.add(key) }
   }
 
   boreholes
 }
 
-fn places(boreholes: Set<Key>) -> List<Key?> {
-  claim result.all_distinct(place => place)
-  claim every place: Key? {
-    result.has(place) == (if place is some(key) { boreholes.has(key) })
+fn section_keys(boreholes: Set<Key>) -> List<Key?> {
+  claim result.all_distinct(borehole => borehole)
+  claim every borehole: Key? {
+    result.has(borehole) == (if borehole is some(key) { boreholes.has(key) })
   }
 
   boreholes.keys().map(key => some(key)) + [none]
 }
 
-fn group_rows(
+fn split_groups(checked: Checked, dictionary: Dictionary, boreholes: Set<Key>) -> List<Split> {
+  from checked
+  proved require are_keys_of(
+    boreholes,
+    rows_of(checked.groups, borehole_group),
+    dictionary.entries[borehole_group].key,
+  )
+
+  claim result.map(split => split.group) == summarized_groups(dictionary)
+  claim every split in result {
+    dictionary.entries.has(split.group)
+      and is_split_right(split, checked, dictionary.entries[borehole_group].key)
+  }
+
+  headings = dictionary.entry(borehole_group).key
+  faulty = faulty_lines(checked.faults)
+  proof keys_stand_for_rows(boreholes, rows_of(checked.groups, borehole_group), headings)
+  summarized_groups(dictionary).map(group => Split {
+    group,
+    by_borehole: split_rows(rows_of(checked.groups, group), headings, boreholes, faulty),
+  })
+}
+
+fn split_rows(
   rows: [Row],
   headings: [Text],
   boreholes: Set<Key>,
   faulty: Set<Int>,
 ) -> Map<Key?, List<Listed>> {
   from rows
-  claim every place: Key? {
-    rows_in(rows_at(result, place))
-      == rows.filter(row => is_placed_at(row, place, headings, boreholes))
+  claim every borehole: Key? {
+    rows_in(listed_under(result, borehole))
+      == rows.filter(row => is_under_key(row, borehole, headings, boreholes))
   }
 
-  claim every place: Key? {
-    every listed in rows_at(result, place) { is_marked_by(listed, faulty) }
+  claim every borehole: Key? {
+    every listed in listed_under(result, borehole) { is_marked_by(listed, faulty) }
   }
 
-  var section = Map<Key?, List<Listed>>()
+  var by_borehole = Map<Key?, List<Listed>>()
   for index, row in rows {
-    invariant every place: Key? {
-      rows_in(rows_at(section, place))
-        == rows[..index].filter(done => is_placed_at(done, place, headings, boreholes))
+    invariant every borehole: Key? {
+      rows_in(listed_under(by_borehole, borehole))
+        == rows[..index].filter(done => is_under_key(done, borehole, headings, boreholes))
     }
 
-    invariant every place: Key? {
-      every listed in rows_at(section, place) { is_marked_by(listed, faulty) }
+    invariant every borehole: Key? {
+      every listed in listed_under(by_borehole, borehole) { is_marked_by(listed, faulty) }
     }
 
-    section.get_or_insert(borehole_of(row, headings, boreholes), [])
+    by_borehole.get_or_insert(borehole_of(row, headings, boreholes), [])
       .push(Listed { row, fault_line: fault_line(row, faulty) })
   }
 
-  section
+  by_borehole
 }
 
 fn in_order(take rows: List<Listed>, shown: [SummaryColumn]) -> List<Listed> {
@@ -203,12 +211,12 @@ fn in_order(take rows: List<Listed>, shown: [SummaryColumn]) -> List<Listed> {
   claim is_permutation(result, old rows)
   claim is_permutation(rows_in(result), rows_in(old rows))
 
-  rows.sorted_by(listed => position(listed.row, shown))
+  rows.sorted_by(listed => sort_key(listed.row, shown))
 }
 
 fn borehole_of(row: Row, headings: [Text], boreholes: Set<Key>) -> Key? {
-  claim every place: Key? {
-    (result == place) == is_placed_at(row, place, headings, boreholes)
+  claim every borehole: Key? {
+    (result == borehole) == is_under_key(row, borehole, headings, boreholes)
   }
 
   key = try key_of(row, headings)
@@ -232,7 +240,7 @@ fn fault_line(row: Row, faulty: Set<Int>) -> Int? {
 }
 
 // Rows are listed by the number in their first column, which is usually a depth. The rest follow.
-fn position(row: Row, shown: [SummaryColumn]) -> (Bool, F64) {
+fn sort_key(row: Row, shown: [SummaryColumn]) -> (Bool, F64) {
   if shown.first() is some(column) and row.value(column.heading)?.to_float() is some(number) {
     (false, number)
   } else {
@@ -243,10 +251,15 @@ fn position(row: Row, shown: [SummaryColumn]) -> (Bool, F64) {
 // The terms that the claims use.
 
 // The listing has the rows that belong there, once each, and marks just those that are faulty.
-spec fn is_listing_for(listing: Listing, place: Key?, checked: Checked, headings: [Text]) -> Bool {
+spec fn is_listing_for(
+  listing: Listing,
+  borehole: Key?,
+  checked: Checked,
+  headings: [Text],
+) -> Bool {
   borehole_rows = rows_of(checked.groups, borehole_group)
   expected = rows_of(checked.groups, listing.group)
-    .filter(row => belongs_under(row, place, borehole_rows, headings))
+    .filter(row => belongs_under(row, borehole, borehole_rows, headings))
   is_permutation(rows_in(listing.rows), expected) and are_marked_by(listing.rows, checked.faults)
 }
 
@@ -262,40 +275,16 @@ spec fn are_marked_by(rows: [Listed], faults: [Fault]) -> Bool {
   }
 }
 
-spec fn belongs_under(row: Row, place: Key?, borehole_rows: [Row], headings: [Text]) -> Bool {
-  has_borehole = any borehole in borehole_rows { rows_match(row, borehole, headings) }
-  if place is some(key) { has_borehole and has_key(row, key, headings) } else { not has_borehole }
+spec fn belongs_under(row: Row, borehole: Key?, borehole_rows: [Row], headings: [Text]) -> Bool {
+  has_borehole = any other in borehole_rows { rows_match(row, other, headings) }
+  if borehole is some(key) {
+    has_borehole and has_key(row, key, headings)
+  } else {
+    not has_borehole
+  }
 }
 
 spec fn has_key(row: Row, key: [Text], headings: [Text]) -> Bool {
   key.size == headings.size
     and every index in 0..key.size { row.value(headings[index]) == key[index] }
-}
-
-spec fn are_keys_of(keys: Set<Key>, rows: [Row], headings: [Text]) -> Bool {
-  (every key in keys {
-    any row in rows { has_key(row, key, headings) }
-  })
-    and every row in rows {
-      if rows_match(row, row, headings) {
-        any key in keys { has_key(row, key, headings) }
-      }
-    }
-}
-
-spec fn is_placed_at(row: Row, place: Key?, headings: [Text], boreholes: Set<Key>) -> Bool {
-  if place is some(key) {
-    boreholes.has(key) and has_key(row, key, headings)
-  } else {
-    every key in boreholes { not has_key(row, key, headings) }
-  }
-}
-
-spec fn rows_at(section: Map<Key?, List<Listed>>, place: Key?) -> [Listed] {
-  if section.has(place) { section[place] } else { [] }
-}
-
-spec fn is_marked_by(listed: Listed, faulty: Set<Int>) -> Bool {
-  (listed.fault_line is not none)
-    == (faulty.has(listed.row.line) or any line in listed.row.header.lines { faulty.has(line) })
 }

@@ -151,8 +151,8 @@ fn expected_summary(site: Site, faults: [Found], id: Str?) -> List<Text> {
     }
   }
 
-  unplaced = rules.flat_map(rule => expected_table(site, rule, none, faults))
-  if not unplaced.is_empty() { lines.append(["Rows that match no borehole"] + unplaced) }
+  unmatched = rules.flat_map(rule => expected_table(site, rule, none, faults))
+  if not unmatched.is_empty() { lines.append(["Rows that match no borehole"] + unmatched) }
 
   if not ungrouped.is_empty() { lines.append(["Rows in no known group"] + ungrouped) }
   lines

@@ -4,30 +4,30 @@ import unicode
 import ./dictionary { Dictionary, SummaryColumn }
 import ./groups { Row }
 import ./keys { Key }
-import ./layout { Listed, Listing, Part }
+import ./layout { Listed, Listing, Section }
 import ./validation { Checked }
 
 const faulty_mark = "!"
-const unplaced_heading = "Rows that match no borehole\n"
+const no_borehole_heading = "Rows that match no borehole\n"
 const ungrouped_title = "Rows in no known group"
 
 // With an ID, the other boreholes aren't printed. A row that matches no borehole, or is in no known
 // group, may be this one's, so those stay.
 pub fn write(checked: Checked, dictionary: Dictionary, id: Str? = none) -> Text {
-  // A part is hidden only if it's another borehole's.
+  // A section is hidden only if it's another borehole's.
   spec runs = layout.ungrouped_runs(checked.groups, dictionary)
   claim result
     == layout.arrange(checked, dictionary)
-        .filter(part => not is_other_borehole(part, id))
-        .flat_map(part => write_part(part, runs.size > 0).into_bytes())
+        .filter(section => not is_other_borehole(section, id))
+        .flat_map(section => write_section(section, runs.size > 0).into_bytes())
       + write_ungrouped(runs).bytes
 
   ungrouped = layout.ungrouped_runs(checked.groups, dictionary)
   has_ungrouped = not ungrouped.is_empty()
   var text = ""
-  for part in layout.arrange(checked, dictionary) {
-    if id is some(wanted) and part.borehole is some([key]) and key != wanted { continue }
-    text.add(write_part(part, has_ungrouped))
+  for section in layout.arrange(checked, dictionary) {
+    if id is some(wanted) and section.borehole is some([key]) and key != wanted { continue }
+    text.add(write_section(section, has_ungrouped))
   }
 
   text.add(write_ungrouped(ungrouped))
@@ -59,28 +59,30 @@ fn write_run(rows: [Row]) -> Text {
   "{faulty_mark} {rows.size.with_noun("row")} on {lines}\n"
 }
 
-fn write_part(part: Part, has_ungrouped: Bool) -> Text {
+fn write_section(section: Section, has_ungrouped: Bool) -> Text {
   // A listing is skipped only if it has no rows.
-  spec with_rows = part.listings.filter(listing => not listing.rows.is_empty())
-  claim if part.borehole is some(key) {
+  spec with_rows = section.listings.filter(listing => not listing.rows.is_empty())
+  claim if section.borehole is some(key) {
     result
-      == write_heading(key).bytes + write_listings(part.listings, has_ungrouped).bytes + "\n".bytes
+      == write_heading(key).bytes
+        + write_listings(section.listings, has_ungrouped).bytes
+        + "\n".bytes
   } else if with_rows.size > 0 {
     result
-      == unplaced_heading.bytes
+      == no_borehole_heading.bytes
         + with_rows.flat_map(listing => write_listing(listing, has_ungrouped).into_bytes())
         + "\n".bytes
   }
 
-  if part.borehole is some(key) {
-    return "{write_heading(key)}{write_listings(part.listings, has_ungrouped)}\n"
+  if section.borehole is some(key) {
+    return "{write_heading(key)}{write_listings(section.listings, has_ungrouped)}\n"
   }
 
-  listings = part.listings.filter(listing => not listing.rows.is_empty())
+  listings = section.listings.filter(listing => not listing.rows.is_empty())
   if listings.is_empty() {
     ""
   } else {
-    "{unplaced_heading}{write_listings(listings, has_ungrouped)}\n"
+    "{no_borehole_heading}{write_listings(listings, has_ungrouped)}\n"
   }
 }
 
@@ -142,8 +144,8 @@ fn cell(row: Row, heading: Str) -> Text {
 
 // The terms that the claims use.
 
-spec fn is_other_borehole(part: Part, id: Str?) -> Bool {
-  id is some(wanted) and part.borehole is some([other]) and other != wanted
+spec fn is_other_borehole(section: Section, id: Str?) -> Bool {
+  id is some(wanted) and section.borehole is some([other]) and other != wanted
 }
 
 spec fn is_line_for(line: [Text], listed: Listed) -> Bool {
