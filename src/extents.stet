@@ -8,15 +8,19 @@ import ./groups { Header, Row }
 pub data Extent { line: Int, top: Depth?, base: Depth? }
   where if top is some(upper) and base is some(lower) { upper.level <= lower.level }
 
+// What a row has under one of the setting's headings. `depth` is none if the text isn't one.
+data Cell { text: Str, depth: Depth? }
+
 // Returns none if the row is set aside.
 pub fn extent_of(row: Row, setting: DepthSetting) -> Extent? {
   from row
   claim is_extent_of(result, row, setting)
 
-  if not is_readable(row, setting) or not cell_faults(row, setting).is_empty() { return none }
-  top = depths.parse(cell(row, setting.top))
-  base = depths.parse(cell(row, setting.base))
-  Extent { line: row.line, top, base }
+  if not is_readable(row, setting) { return none }
+  top = read_cell(row, setting.top)
+  base = read_cell(row, setting.base)
+  if top.is_bad(setting) or base.is_bad(setting) or base.is_above(top) { return none }
+  Extent { line: row.line, top: top.depth, base: base.depth }
 }
 
 pub fn header_faults(header: Header, setting: DepthSetting) -> List<Fault> {
@@ -35,7 +39,19 @@ pub fn row_faults(row: Row, setting: DepthSetting) -> List<Fault> {
       == (line == row.line and not is_unread(row, setting) and has_bad_depths(row, setting))
   }
 
-  if is_readable(row, setting) { cell_faults(row, setting) } else { [] }
+  claim every fault in result { fault.line == row.line }
+
+  if not is_readable(row, setting) { return [] }
+  top = read_cell(row, setting.top)
+  base = read_cell(row, setting.base)
+  var messages = List<Text>()
+  if top.is_bad(setting) { messages.push("{top.describe(setting.top)} isn't a depth") }
+  if base.is_bad(setting) { messages.push("{base.describe(setting.base)} isn't a depth") }
+  if base.is_above(top) {
+    messages.push("{base.describe(setting.base)} is above {top.describe(setting.top)}")
+  }
+
+  messages.map(message => Fault { line: row.line, message })
 }
 
 fn is_readable(row: Row, setting: DepthSetting) -> Bool {
@@ -59,40 +75,25 @@ fn unit_of(header: Header, heading: Str) -> Str? {
   header.columns.first_where(column => column.heading == heading)?.unit
 }
 
-fn cell_faults(row: Row, setting: DepthSetting) -> List<Fault> {
-  claim result.is_empty() == not has_bad_depths(row, setting)
-  claim every fault in result { fault.line == row.line }
-
-  var faults = List<Fault>()
-  top = read_depth(row, setting.top, setting, edit faults)
-  base_heading = setting.base else return faults
-  base = read_depth(row, base_heading, setting, edit faults)
-  if top is some(upper) and base is some(lower) and lower.level < upper.level {
-    message = "{base_heading} \"{lower.written}\" is above {setting.top} \"{upper.written}\""
-    faults.push(Fault { line: row.line, message })
-  }
-
-  faults
-}
-
-fn read_depth(row: Row, heading: Str, setting: DepthSetting, edit faults: List<Fault>) -> Depth? {
+// A cell is empty if the setting or the header has no column for it.
+fn read_cell(row: Row, heading: Str?) -> Cell {
   from row
 
-  text = cell(row, heading)
-  depth = depths.parse(text)
-  if depth is none and (not text.is_empty() or setting.kind == :layers) {
-    faults.push(Fault { line: row.line, message: "{heading} \"{text}\" isn't a depth" })
-  }
-
-  depth
+  text = if heading is some(name) and row.value(name) is some(value) { value } else { "" }
+  Cell { text, depth: depths.parse(text) }
 }
 
-// An extent's base is empty if the setting or the header has no column for it.
-fn cell(row: Row, heading: Str?) -> Str {
-  from row
-
-  if heading is some(name) and row.value(name) is some(text) { text } else { "" }
+// Only a layer needs both of its depths.
+fn Cell.is_bad(self, setting: DepthSetting) -> Bool {
+  @depth is none and (not @text.is_empty() or setting.kind == :layers)
 }
+
+fn Cell.is_above(self, other: Cell) -> Bool {
+  @depth is some(depth) and other.depth is some(other_depth) and depth.level < other_depth.level
+}
+
+// There's always a heading here, since a cell with none is empty, and so is never at fault.
+fn Cell.describe(self, heading: Str?) -> Text { "{heading else ""} \"{@text}\"" }
 
 // The terms that the claims use.
 
