@@ -112,8 +112,9 @@ fn limit_faults(
   limit: Limit,
 ) -> List<Fault> {
   require found.size == links.matches.size
-  proved require if setting.base is none {
-    every extent in found { extent?.base is none }
+  proved require every extent in found {
+    (setting.top is not none or extent?.top is none)
+      and (setting.base is not none or extent?.base is none)
   }
 
   claim if limit == :end and result.is_empty() {
@@ -125,8 +126,10 @@ fn limit_faults(
     extent = found[index] else continue
     span = links.matches[index] else continue
     upper = links.only_extent(span) else continue
-    if extent.top is some(top) and limit.breach(top, upper) is some(problem) {
-      faults.push(Fault { line: extent.line, message: "{setting.top} {problem}" })
+    if setting.top is some(heading)
+        and extent.top is some(top)
+        and limit.breach(top, upper) is some(problem) {
+      faults.push(Fault { line: extent.line, message: "{heading} {problem}" })
     }
 
     if setting.base is some(heading)
@@ -142,17 +145,11 @@ fn limit_faults(
 // `upper` has the depths of the borehole's row, or of the parent's.
 fn Limit.breach(self, depth: Depth, upper: Extent) -> Text? {
   match self {
-    :end => {
-      end = try upper.top
-      if depth.level <= end.level { return none }
+    :end if upper.base is some(end) and depth.level > end.level =>
       "\"{depth.written}\" is below the borehole's end, {end.written} m"
-    }
-    :parent => {
-      is_above = upper.top is some(top) and depth.level < top.level
-      is_below = upper.base is some(base) and depth.level > base.level
-      if not is_above and not is_below { return none }
+    :parent if not upper.holds(depth) =>
       "\"{depth.written}\" is outside its parent, on line {upper.line}"
-    }
+    :end | :parent => none
   }
 }
 
@@ -213,8 +210,8 @@ fn layer_of(extent: Extent?) -> Layer? {
 }
 
 fn end_of(borehole: Extent?) -> End? {
-  Extent { line, top, .. } = try borehole
-  End { line, depth: try top }
+  Extent { line, base, .. } = try borehole
+  End { line, depth: try base }
 }
 
 // The terms that the claims use. `holes` has LOCA's rows, and `entry` is LOCA's too.
@@ -298,7 +295,7 @@ pub spec fn fit_boreholes(rows: [Row], setting: DepthSetting, holes: [Row], entr
     every row in rows {
       if rows_match(row, hole, entry.key)
           and entry.depths is some(ends)
-          and depth_in(hole, ends.top) is some(end) {
+          and depth_in(hole, ends.base) is some(end) {
         not is_below(depth_in(row, setting.top), end)
           and not is_below(depth_in(row, setting.base), end)
           and if setting.kind == :layers { is_covered_once(hole, end, rows, setting, entry.key) }

@@ -22,9 +22,9 @@ pub table DepthKind | expected: Str {
   layers            | "the headings of a top and a base"
 }
 
-// `top` and `base` are headings. A borehole's end is read like a top that has no base.
-pub data DepthSetting { line: Int, kind: DepthKind, top: Text, base: Text? }
-  where kind != :layers or base is not none
+// `top` and `base` are headings. A borehole has only a base, which is its end.
+pub data DepthSetting { line: Int, kind: DepthKind, top: Text?, base: Text? }
+  where (top is none) == (kind == :depth) and (base is not none or kind == :extent)
 
 pub data Entry {
   line: Int,  // where its `group` setting is
@@ -127,13 +127,16 @@ fn Entry.set_depths(edit self, kind: DepthKind, words: [Str], line: Int) {
   }
 
   if not has_right_count { fail Mistake { line, message: "expected {kind.expected}" } }
-  top = heading_name(words[0], line)
-  base = words.get(1).map(word => heading_name(word, line))
-  if base == top {
+  first = heading_name(words[0], line)
+  second = words.get(1).map(word => heading_name(word, line))
+  if second == first {
     fail Mistake { line, message: "`{kind.name}` repeats a heading" }
   }
 
-  @depths = DepthSetting { line, kind, top, base }
+  @depths = match kind {
+    :depth => DepthSetting { line, kind, top: none, base: first }
+    :extent | :layers => DepthSetting { line, kind, top: first, base: second }
+  }
 }
 
 fn group_name(words: [Str], line: Int) -> Text {

@@ -90,7 +90,7 @@ const geol = loca + "group GEOL\nparent LOCA\nkey LOCA_ID\n"
 test "a group's depths are named by `depth`, `extent` or `layers`" {
   expect parse(loca).entries["LOCA"].depths is none
   expect parse(loca + "depth END").entries["LOCA"].depths
-    == DepthSetting { line: 3, kind: :depth, top: "END", base: none }
+    == DepthSetting { line: 3, kind: :depth, top: none, base: "END" }
   expect parse(geol + "extent TOP").entries["GEOL"].depths
     == DepthSetting { line: 6, kind: :extent, top: "TOP", base: none }
   expect parse(geol + "extent TOP BASE").entries["GEOL"].depths

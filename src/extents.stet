@@ -4,9 +4,16 @@ import ./dictionary { DepthSetting }
 import ./faults { Fault, has_fault_at }
 import ./groups { Header, Row }
 
-// The depths of the row on `line`. One that's empty is none.
+// The depths of the row on `line`. One that's empty is none. A borehole's base is its end.
 pub data Extent { line: Int, top: Depth?, base: Depth? }
   where if top is some(upper) and base is some(lower) { upper.level <= lower.level }
+
+// An empty top or base sets no limit.
+pub fn Extent.holds(self, depth: Depth) -> Bool {
+  is_above = @top is some(top) and depth.level < top.level
+  is_below = @base is some(base) and depth.level > base.level
+  not is_above and not is_below
+}
 
 // What a row has under one of the setting's headings. `depth` is none if the text isn't one.
 data Cell { text: Str, depth: Depth? }
@@ -62,7 +69,7 @@ fn missing_columns(header: Header, setting: DepthSetting) -> List<Text> {
   claim result.is_empty() == not lacks_column(header, setting)
 
   var missing = List<Text>()
-  if unit_of(header, setting.top) != "m" { missing.push(setting.top) }
+  if setting.top is some(top) and unit_of(header, top) != "m" { missing.push(top) }
   base = setting.base else return missing
   unit = unit_of(header, base)
   if unit != "m" and not (unit is none and setting.kind == :extent) { missing.push(base) }
@@ -123,7 +130,7 @@ spec fn is_unread(row: Row, setting: DepthSetting) -> Bool {
 }
 
 spec fn lacks_column(header: Header, setting: DepthSetting) -> Bool {
-  not is_in_meters(header, setting.top)
+  setting.top is some(top) and not is_in_meters(header, top)
     or setting.base is some(base)
       and not is_in_meters(header, base)
       and (setting.kind != :extent or any column in header.columns { column.heading == base })
@@ -135,8 +142,8 @@ spec fn is_in_meters(header: Header, heading: Str) -> Bool {
 }
 
 spec fn has_bad_depths(row: Row, setting: DepthSetting) -> Bool {
-  is_malformed(row, setting.top, setting)
-    or setting.base is some(heading) and is_malformed(row, heading, setting)
+  setting.top is some(upper) and is_malformed(row, upper, setting)
+    or setting.base is some(lower) and is_malformed(row, lower, setting)
     or depth_in(row, setting.top) is some(top)
       and depth_in(row, setting.base) is some(base)
       and base.level < top.level

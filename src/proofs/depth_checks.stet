@@ -29,7 +29,7 @@ spec fn are_indexes_of(indexes: [Size], span: Span, matches: [Span?]) -> Bool {
 
 spec fn end_at(boreholes: Links, span: Span) -> Depth? {
   if span.first == span.last and span.first < boreholes.extents.size {
-    boreholes.extents[span.first]?.top
+    boreholes.extents[span.first]?.base
   } else {
     none
   }
@@ -146,7 +146,7 @@ proof fn passing_rows_fit(
     every index, row in rows {
       if rows_match(row, hole, entry.key) {
         boreholes.matches[index] is some(span)
-          and end_at(boreholes, span) == depth_in(hole, ends.top)
+          and end_at(boreholes, span) == depth_in(hole, ends.base)
       }
     }
   }
@@ -155,13 +155,13 @@ proof fn passing_rows_fit(
     every index, row in rows {
       if setting.kind == :layers
           and rows_match(row, hole, entry.key)
-          and depth_in(hole, ends.top) is some(end)
+          and depth_in(hole, ends.base) is some(end)
           and boreholes.matches[index] is not none {
         is_covered_once(hole, end, rows, setting, entry.key)
       }
     }
   } by {
-    if depth_in(hole, ends.top) is some(end) and boreholes.matches[index] is some(span) {
+    if depth_in(hole, ends.base) is some(end) and boreholes.matches[index] is some(span) {
       layers_cover_once(hole, end, rows, setting, entry.key, found, boreholes, span, faults)
     }
   }
