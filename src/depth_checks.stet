@@ -10,10 +10,10 @@ import ./keys { Span, is_span_for, rows_match }
 import ./layers { End, Layer, covers, is_drilled, overlap }
 
 // How a group's rows match those of a group above it. `matches` has an item for each row of the
-// lower group, and `extents` has one for each row of the upper.
-type Links { matches: List<Span?>, extents: List<Extent?> }
-  claim every found in @matches {
-    if found is some(span) { span.first < @extents.size }
+// lower group, and `upper_extents` has one for each row of the upper.
+type Links { matches: List<Span?>, upper_extents: List<Extent?> }
+  claim every matched in @matches {
+    if matched is some(span) { span.first < @upper_extents.size }
   }
 
 // What a row's depths have to stay within.
@@ -58,19 +58,21 @@ fn check_group(
   var faults = reading_faults(group, setting)
   if setting.kind == :depth { return faults }
 
-  found = group.rows.map(row => extent_of(row, setting))
-  boreholes = link(group.rows, borehole_group, groups, dictionary)
-  faults.append(limit_faults(found, setting, boreholes, :end))
+  extents = group.rows.map(row => extent_of(row, setting))
+  to_boreholes = link(group.rows, borehole_group, groups, dictionary)
+  faults.append(limit_faults(extents, setting, to_boreholes, :end))
   if dictionary.entry(name).parent is some(parent) and parent != borehole_group {
-    parents = link(group.rows, parent, groups, dictionary)
-    faults.append(limit_faults(found, setting, parents, :parent))
+    to_parents = link(group.rows, parent, groups, dictionary)
+    faults.append(limit_faults(extents, setting, to_parents, :parent))
   }
 
-  if setting.kind == :layers { faults.append(layer_faults(found, boreholes, name)) }
-  spec holes = rows_of(groups, borehole_group)
+  if setting.kind == :layers { faults.append(layer_faults(extents, to_boreholes, name)) }
+  spec boreholes = rows_of(groups, borehole_group)
   spec entry = dictionary.entries[borehole_group]
-  proof overlapping_rows_are_faulty(group.rows, setting, holes, entry, found, boreholes, faults)
-  proof passing_rows_fit(group.rows, setting, holes, entry, found, boreholes, faults)
+  proof overlapping_rows_are_faulty(
+    group.rows, setting, boreholes, entry, extents, to_boreholes, faults,
+  )
+  proof passing_rows_fit(group.rows, setting, boreholes, entry, extents, to_boreholes, faults)
   faults
 }
 
@@ -94,36 +96,36 @@ fn link(rows: [Row], upper_name: Str, groups: Groups, dictionary: Dictionary) ->
   entry = dictionary.entry(upper_name)
   Links {
     matches: keys.find_matches(rows, upper_rows, entry.key),
-    extents: upper_rows.map(row => extent_of(row, try entry.depths)),
+    upper_extents: upper_rows.map(row => extent_of(row, try entry.depths)),
   }
 }
 
 // Returns none unless exactly one row matches, and that has a depth setting and isn't set aside.
 fn Links.only_extent(self, span: Span) -> Extent? {
-  require span.first < @extents.size
+  require span.first < @upper_extents.size
 
-  if span.first == span.last { @extents[span.first] } else { none }
+  if span.first == span.last { @upper_extents[span.first] } else { none }
 }
 
 fn limit_faults(
-  found: [Extent?],
+  extents: [Extent?],
   setting: DepthSetting,
   links: Links,
   limit: Limit,
 ) -> List<Fault> {
-  require found.size == links.matches.size
-  proved require every extent in found {
+  require extents.size == links.matches.size
+  proved require every extent in extents {
     (setting.top is not none or extent?.top is none)
       and (setting.base is not none or extent?.base is none)
   }
 
   claim if limit == :end and result.is_empty() {
-    every index in 0..found.size { is_above_end(found, links, index) }
+    every index in 0..extents.size { is_above_end(extents, links, index) }
   }
 
   var faults = List<Fault>()
-  for index in 0..found.size {
-    extent = found[index] else continue
+  for index in 0..extents.size {
+    extent = extents[index] else continue
     span = links.matches[index] else continue
     upper = links.only_extent(span) else continue
     if setting.top is some(heading)
@@ -153,18 +155,19 @@ fn Limit.breach(self, depth: Depth, upper: Extent) -> Text? {
   }
 }
 
-fn layer_faults(found: [Extent?], boreholes: Links, name: Str) -> List<Fault> {
-  require found.size == boreholes.matches.size
-  claim are_all_layers_checked(found, boreholes, result)
+// Here and below, `links` leads to the boreholes.
+fn layer_faults(extents: [Extent?], links: Links, name: Str) -> List<Fault> {
+  require extents.size == links.matches.size
+  claim are_all_layers_checked(extents, links, result)
 
   var faults = List<Fault>()
-  members = by_borehole(boreholes.matches)
+  members = by_borehole(links.matches)
   for span, indexes in members {
     invariant every done, _ in members {
-      if not _rest.has(done) { are_layers_checked(found, boreholes, done, faults) }
+      if not _rest.has(done) { are_layers_checked(extents, links, done, faults) }
     }
 
-    faults.append(borehole_faults(found, boreholes, span, indexes, name))
+    faults.append(borehole_faults(extents, links, span, indexes, name))
   }
 
   faults
@@ -172,36 +175,35 @@ fn layer_faults(found: [Extent?], boreholes: Links, name: Str) -> List<Fault> {
 
 fn by_borehole(matches: [Span?]) -> Map<Span, List<Size>> {
   claim every span, indexes in result { are_indexes_of(indexes, span, matches) }
-  claim every found in matches {
-    if found is some(span) { result.has(span) }
+  claim every matched in matches {
+    if matched is some(span) { result.has(span) }
   }
 
   var members = Map<Span, List<Size>>()
-  for index, found in matches {
+  for index, matched in matches {
     invariant every span, indexes in members { are_indexes_of(indexes, span, matches[..index]) }
     invariant every done in matches[..index] {
       if done is some(span) { members.has(span) }
     }
 
-    if found is some(span) { members.get_or_insert(span, []).push(index) }
+    if matched is some(span) { members.get_or_insert(span, []).push(index) }
   }
 
   members
 }
 
 fn borehole_faults(
-  found: [Extent?],
-  boreholes: Links,
+  extents: [Extent?],
+  links: Links,
   span: Span,
   indexes: [Size],
   name: Str,
 ) -> List<Fault> {
-  proved require found.size == boreholes.matches.size,
-    are_indexes_of(indexes, span, boreholes.matches)
-  claim are_layers_checked(found, boreholes, span, result)
+  proved require extents.size == links.matches.size, are_indexes_of(indexes, span, links.matches)
+  claim are_layers_checked(extents, links, span, result)
 
-  rows = indexes.map(index => layer_of(found[index]))
-  layers.check(rows, end_of(boreholes.only_extent(span)), name)
+  rows = indexes.map(index => layer_of(extents[index]))
+  layers.check(rows, end_of(links.only_extent(span)), name)
 }
 
 fn layer_of(extent: Extent?) -> Layer? {
@@ -214,7 +216,7 @@ fn end_of(borehole: Extent?) -> End? {
   End { line, depth: try base }
 }
 
-// The terms that the claims use. `holes` has LOCA's rows, and `entry` is LOCA's too.
+// The terms that the claims use. `boreholes` has LOCA's rows, and `entry` is LOCA's too.
 
 pub spec fn is_checked(
   group: Group,
@@ -223,17 +225,17 @@ pub spec fn is_checked(
   dictionary: Dictionary,
   faults: [Fault],
 ) -> Bool {
-  holes = rows_of(groups, borehole_group)
+  boreholes = rows_of(groups, borehole_group)
   entry = dictionary.entries.get(borehole_group) else return false
   (if setting.kind == :layers {
-    are_overlaps_faulty(group.rows, setting, holes, entry.key, faults)
+    are_overlaps_faulty(group.rows, setting, boreholes, entry.key, faults)
   })
     and if faults.is_empty() {
       (every row in group.rows {
         if is_complete(row, group) { not is_set_aside(row, setting) }
       })
-        and if setting.kind != :depth and are_all_usable(group.rows, setting, holes, entry) {
-          fit_boreholes(group.rows, setting, holes, entry)
+        and if setting.kind != :depth and are_all_usable(group.rows, setting, boreholes, entry) {
+          fit_boreholes(group.rows, setting, boreholes, entry)
         }
     }
 }
@@ -241,12 +243,12 @@ pub spec fn is_checked(
 pub spec fn are_overlaps_faulty(
   rows: [Row],
   setting: DepthSetting,
-  holes: [Row],
+  boreholes: [Row],
   key: [Text],
   faults: [Fault],
 ) -> Bool {
   every index, row in rows {
-    if overlaps_another(rows, index, setting, holes, key) { has_fault_at(faults, row.line) }
+    if overlaps_another(rows, index, setting, boreholes, key) { has_fault_at(faults, row.line) }
   }
 }
 
@@ -254,13 +256,13 @@ spec fn overlaps_another(
   rows: [Row],
   index: Int,
   setting: DepthSetting,
-  holes: [Row],
+  boreholes: [Row],
   key: [Text],
 ) -> Bool {
   opaque
 
   row = rows.get(index) else return false
-  (any hole in holes { rows_match(row, hole, key) }) and any at, other in rows {
+  (any borehole in boreholes { rows_match(row, borehole, key) }) and any at, other in rows {
     at != index
       and rows_match(row, other, key)
       and not is_set_aside(row, setting)
@@ -276,40 +278,52 @@ spec fn starts_above_base(row: Row, other: Row, setting: DepthSetting) -> Bool {
     and top.level < base.level
 }
 
-pub spec fn are_all_usable(rows: [Row], setting: DepthSetting, holes: [Row], entry: Entry) -> Bool {
+pub spec fn are_all_usable(
+  rows: [Row],
+  setting: DepthSetting,
+  boreholes: [Row],
+  entry: Entry,
+) -> Bool {
   opaque
 
   (every row in rows { not is_set_aside(row, setting) })
     and (if entry.depths is some(ends) {
-      every hole in holes { not is_set_aside(hole, ends) }
+      every borehole in boreholes { not is_set_aside(borehole, ends) }
     })
-    and every i, hole in holes {
-      every j, other in holes { i == j or not rows_match(hole, other, entry.key) }
+    and every i, borehole in boreholes {
+      every j, other in boreholes { i == j or not rows_match(borehole, other, entry.key) }
     }
 }
 
-pub spec fn fit_boreholes(rows: [Row], setting: DepthSetting, holes: [Row], entry: Entry) -> Bool {
+pub spec fn fit_boreholes(
+  rows: [Row],
+  setting: DepthSetting,
+  boreholes: [Row],
+  entry: Entry,
+) -> Bool {
   opaque
 
-  every hole in holes {
+  every borehole in boreholes {
     every row in rows {
-      if rows_match(row, hole, entry.key)
+      if rows_match(row, borehole, entry.key)
           and entry.depths is some(ends)
-          and depth_in(hole, ends.base) is some(end) {
+          and depth_in(borehole, ends.base) is some(end) {
         not is_below(depth_in(row, setting.top), end)
           and not is_below(depth_in(row, setting.base), end)
-          and if setting.kind == :layers { is_covered_once(hole, end, rows, setting, entry.key) }
+          and if setting.kind == :layers {
+            is_covered_once(borehole, end, rows, setting, entry.key)
+          }
       }
     }
   }
 }
 
-spec fn is_below(found: Depth?, end: Depth) -> Bool {
-  found is some(depth) and depth.level > end.level
+spec fn is_below(given: Depth?, end: Depth) -> Bool {
+  given is some(depth) and depth.level > end.level
 }
 
 spec fn is_covered_once(
-  hole: Row,
+  borehole: Row,
   end: Depth,
   rows: [Row],
   setting: DepthSetting,
@@ -318,15 +332,22 @@ spec fn is_covered_once(
   every level: Level {
     if is_drilled(level, end) {
       any i, row in rows {
-        is_layer_at(row, hole, level, setting, key)
-          and every j, other in rows { j == i or not is_layer_at(other, hole, level, setting, key) }
+        is_layer_at(row, borehole, level, setting, key) and every j, other in rows {
+          j == i or not is_layer_at(other, borehole, level, setting, key)
+        }
       }
     }
   }
 }
 
-spec fn is_layer_at(row: Row, hole: Row, level: Level, setting: DepthSetting, key: [Text]) -> Bool {
-  rows_match(row, hole, key)
+spec fn is_layer_at(
+  row: Row,
+  borehole: Row,
+  level: Level,
+  setting: DepthSetting,
+  key: [Text],
+) -> Bool {
+  rows_match(row, borehole, key)
     and depth_in(row, setting.top) is some(top)
     and depth_in(row, setting.base) is some(base)
     and top.level <= level < base.level

@@ -141,19 +141,19 @@ spec fn has_borehole(row: Row, groups: Groups, dictionary: Dictionary) -> Bool {
 }
 
 spec fn do_depths_fit(groups: Groups, dictionary: Dictionary) -> Bool {
-  boreholes = dictionary.entries.get(borehole_group) else return false
+  borehole_entry = dictionary.entries.get(borehole_group) else return false
   every name, entry in dictionary.entries {
     if name != borehole_group
         and entry.depths is some(setting)
         and groups.get(name) is some(group) {
-      fit_boreholes(group.rows, setting, rows_of(groups, borehole_group), boreholes)
-        and are_all_usable(group.rows, setting, rows_of(groups, borehole_group), boreholes)
+      fit_boreholes(group.rows, setting, rows_of(groups, borehole_group), borehole_entry)
+        and are_all_usable(group.rows, setting, rows_of(groups, borehole_group), borehole_entry)
     }
   }
 }
 
 spec fn are_all_overlaps_faulty(groups: Groups, dictionary: Dictionary, faults: [Fault]) -> Bool {
-  boreholes = dictionary.entries.get(borehole_group) else return false
+  borehole_entry = dictionary.entries.get(borehole_group) else return false
   every name, entry in dictionary.entries {
     if entry.depths is some(setting)
         and setting.kind == :layers
@@ -162,7 +162,7 @@ spec fn are_all_overlaps_faulty(groups: Groups, dictionary: Dictionary, faults: 
         group.rows,
         setting,
         rows_of(groups, borehole_group),
-        boreholes.key,
+        borehole_entry.key,
         faults,
       )
     }
