@@ -36,17 +36,6 @@ pub fn find_duplicates(rows: [Row], headings: [Text]) -> List<Size?> {
   })
 }
 
-// Returns, for each child, whether any one parent matches it under all of these headings.
-pub fn find_parents(children: [Row], parents: [Row], headings: [Text]) -> List<Bool> {
-  claim result.size == children.size
-  claim every i, child in children {
-    result[i] == any parent in parents { rows_match(child, parent, headings) }
-  }
-
-  spans = index_keys(parents.map(parent => key_of(parent, headings)))
-  children.map(child => key_of(child, headings) is some(key) and spans.has(key))
-}
-
 // Returns, for each row, the span of the others that match it under all of these headings.
 pub fn find_matches(rows: [Row], others: [Row], headings: [Text]) -> List<Span?> {
   claim result.size == rows.size

@@ -124,9 +124,9 @@ fn orphan_faults(children: [Row], parents: [Row], parent_name: Str, key: [Text])
   }
 
   var faults = List<Fault>()
-  for index, has_parent in keys.find_parents(children, parents, key) {
+  for index, matched in keys.find_matches(children, parents, key) {
     child = children[index]
-    if has_parent or keys.key_of(child, key) is none { continue }
+    if matched is not none or keys.key_of(child, key) is none { continue }
     message = "no parent: no {parent_name} row has {describe_key(child, key)}"
     faults.push(Fault { line: child.line, message })
   }
