@@ -1,6 +1,8 @@
 // Reads depths, which compare exactly however many digits they have.
 part proofs/depths
 
+import ./numbers
+
 // The number of digits before the point, those digits, and the ones after it, all without the zeros
 // that add nothing. So levels compare as their numbers do, and a greater one is deeper.
 pub type Level = (Size, [u8], [u8])
@@ -17,15 +19,10 @@ pub fn parse(text: Str) -> Depth? {
     depth.written == text and is_level_of(depth.level, whole_of(text), fraction_of(text))
   }
 
-  (before_point, after_point) = text.bytes.cut('.')
-  fraction = after_point else []
-  if before_point.is_empty() and fraction.is_empty() { return none }
-  if not are_digits(before_point) or not are_digits(fraction) { return none }
-  whole = before_point.trim_start_chars(zero)
-  Depth { written: text, level: (whole.size, whole, fraction.trim_end_chars(zero)) }
+  number = try numbers.parse_loosely(text)
+  whole = number.whole.trim_start_chars(zero)
+  Depth { written: text, level: (whole.size, whole, number.fraction.trim_end_chars(zero)) }
 }
-
-fn are_digits(text: [u8]) -> Bool { text.all(byte => byte.is_digit()) }
 
 pub proof fn levels_compare_by_value(a: Str, b: Str) {
   spec places = a.size + b.size

@@ -6,16 +6,19 @@
 pub type Figures = Size where it >= 1
 
 // The digits on each side of the point. `fraction` is empty if there's no point.
-data Number { whole: [u8], fraction: [u8] }
+pub data Number { whole: [u8], fraction: [u8] }
 
 fn parse(text: [u8]) -> Number? {
   (whole, fraction) = (text.strip_prefix("-") else text).cut('.')
-  if not all_digits(whole) { return none }
+  if not is_digit_run(whole) { return none }
   digits = fraction else return Number { whole, fraction: [] }
-  if all_digits(digits) { Number { whole, fraction: digits } } else { none }
+  if is_digit_run(digits) { Number { whole, fraction: digits } } else { none }
 }
 
-fn all_digits(text: [u8]) -> Bool { not text.is_empty() and text.all(byte => byte.is_digit()) }
+// One or more digits, and nothing else.
+pub fn is_digit_run(text: [u8]) -> Bool {
+  not text.is_empty() and text.all(byte => byte.is_digit())
+}
 
 pub fn has_decimal_places(text: [u8], places: Size) -> Bool {
   claim result == is_written_to_places(text, places)
@@ -60,15 +63,25 @@ pub fn is_number(text: [u8]) -> Bool {
 
   (mantissa, exponent) = text.cut_in(exponent_letters)
   if exponent is some(power) and not is_exponent(power) { return false }
-  (whole, after_point) = unsigned(mantissa).cut('.')
-  fraction = after_point else return all_digits(whole)
-  if whole.is_empty() { return all_digits(fraction) }
-  all_digits(whole) and (fraction.is_empty() or all_digits(fraction))
+  parse_loosely(unsigned(mantissa)) is not none
+}
+
+// Reads one or more digits, with at most one point before, among or after them.
+pub fn parse_loosely(text: [u8]) -> Number? {
+  (whole, after_point) = text.cut('.')
+  fraction = after_point else []
+  has_digits = if whole.is_empty() {
+    is_digit_run(fraction)
+  } else {
+    is_digit_run(whole) and (fraction.is_empty() or is_digit_run(fraction))
+  }
+
+  if has_digits { Number { whole, fraction } } else { none }
 }
 
 const exponent_letters = ascii_set("Ee")
 
-fn is_exponent(text: [u8]) -> Bool { all_digits(unsigned(text)) }
+fn is_exponent(text: [u8]) -> Bool { is_digit_run(unsigned(text)) }
 
 fn unsigned(text: [u8]) -> [u8] { text.strip_prefix("-") else text.strip_prefix("+") else text }
 

@@ -1,5 +1,6 @@
 // Dates, times and angles. The form of a date or a time is given by its column's unit.
 import time
+import ./numbers { is_digit_run }
 
 // The unit is all or part of yyyy-mm-ddThh:mm:ss.sssZ(+hh:mm), as ISO 8601 has it.
 pub fn is_date_time(text: Str, unit: Str) -> Bool {
@@ -12,7 +13,7 @@ pub fn is_date_time(text: Str, unit: Str) -> Bool {
 // The first part has two digits or more, and no limit, since a test may run for days.
 pub fn is_elapsed_time(text: Str, unit: Str) -> Bool {
   (first, some(rest)) = text.cut(':') else return false
-  first.size >= 2 and is_digits(first) and match unit {
+  first.size >= 2 and is_digit_run(first) and match unit {
     "hh:mm" | "mm:ss" => is_below(rest, 60)
     "hh:mm:ss" =>
       rest.cut(':') is (minutes, some(seconds)) and is_below(minutes, 60) and is_below(seconds, 60)
@@ -25,8 +26,8 @@ pub fn is_angle(text: Str) -> Bool {
   (degrees, some(rest)) = text.trim_prefix("-").cut(':') else return false
   (minutes, some(seconds)) = rest.cut(':') else return false
   (whole, fraction) = seconds.cut('.')
-  if fraction is some(digits) and not is_digits(digits) { return false }
-  is_digits(degrees) and is_below(minutes, 60) and is_below(whole, 60)
+  if fraction is some(digits) and not is_digit_run(digits) { return false }
+  is_digit_run(degrees) and is_below(minutes, 60) and is_below(whole, 60)
 }
 
 fn is_date(text: Str, unit: Str) -> Bool {
@@ -60,7 +61,7 @@ fn is_time_of_day(text: Str, unit: Str) -> Bool {
   fraction_fits = match (fraction_unit, fraction) {
     (none, none) => true
     (some(letters), some(digits)) => clock_unit == "hh:mm:ss"
-      and is_digits(digits)
+      and is_digit_run(digits)
       and letters.size == digits.size
       and letters.bytes.all(letter => letter == 's')
     else => false
@@ -74,10 +75,6 @@ fn is_time_of_day(text: Str, unit: Str) -> Bool {
   }
 
   is_below(hours, 24) and rest_fits and fraction_fits
-}
-
-fn is_digits(text: Str) -> Bool {
-  not text.is_empty() and text.bytes.all(byte => byte.is_digit())
 }
 
 // Exactly two digits, whose value is below the limit.
