@@ -16,7 +16,8 @@ pub fn gather(lines: [Line], edit faults: List<Fault>) -> Groups {
   claim (old faults).is_prefix_of(faults)
   claim are_rows_complete_or_faulty(result, faults)
   claim do_same_line_rows_agree(result)
-  claim if faults.is_empty() { result.size > 0 and do_all_have_rows(result) }
+  claim lines.is_empty() or result.size > 0
+  claim if faults.is_empty() { do_all_have_rows(result) }
   spec expected = split_blocks(lines)
 
   // A group has a row for each line of data in the blocks with its name, in order, and no others.
@@ -29,10 +30,6 @@ pub fn gather(lines: [Line], edit faults: List<Fault>) -> Groups {
     every row in group.rows {
       any block in expected { is_row_of(row, block) }
     }
-  }
-
-  if lines.is_empty() {
-    faults.push(Fault { line: none, message: "it has no groups" })
   }
 
   var groups: Groups = Map()

@@ -28,8 +28,6 @@ test "a group has its columns and rows" {
     == ["LOCA_ID ", "LOCA_FDEP m"]
 }
 
-test "an empty file is a fault" { expect syntax_faults("\n") == ["file: it has no groups"] }
-
 test "a group needs every kind of line" {
   expect syntax_faults("GROUP|LOCA") == [
     "line 1: the group has no HEADING line",

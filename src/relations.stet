@@ -1,5 +1,5 @@
 // Checks that the dictionary names each group, and then its rows' keys and their links to parents.
-import ./dictionary { Dictionary, borehole_group }
+import ./dictionary { Dictionary }
 import ./faults { Fault, has_fault_at }
 import ./groups { Group, Groups, Row, rows_of }
 import ./keys { rows_match }
@@ -9,15 +9,7 @@ pub fn check_all(groups: Groups, dictionary: Dictionary) -> List<Fault> {
     has_fault_at(result, line) == breaks_dictionary_at(groups, dictionary, line)
   }
 
-  claim if result.is_empty() { groups.is_empty() or groups.has(borehole_group) }
-
   var faults = List<Fault>()
-
-  // A file with no groups at all has a fault for that instead.
-  if not groups.is_empty() and not groups.has(borehole_group) {
-    faults.push(Fault { line: none, message: "it has no {borehole_group} group" })
-  }
-
   for name, group in groups {
     invariant every line: Int {
       has_fault_at(faults, line) == any done, checked in groups {

@@ -48,6 +48,7 @@ pub fn validate(file: [u8], dictionary: Dictionary) -> Checked {
   claim is_permutation(
     result.faults,
     syntax.faults
+      + check_has_boreholes(result.groups)
       + values.check_all(result.groups)
       + relations.check_all(result.groups, dictionary)
       + depth_faults,
@@ -63,6 +64,7 @@ pub fn validate(file: [u8], dictionary: Dictionary) -> Checked {
   }
 
   var checked = check_syntax(file)
+  checked.faults.append(check_has_boreholes(checked.groups))
   checked.faults.append(values.check_all(checked.groups))
   checked.faults.append(relations.check_all(checked.groups, dictionary))
   checked.faults.append(depth_checks.check_all(checked.groups, dictionary))
@@ -76,7 +78,7 @@ pub fn validate(file: [u8], dictionary: Dictionary) -> Checked {
 fn check_syntax(file: [u8]) -> Checked {
   claim are_rows_complete_or_faulty(result.groups, result.faults)
   claim do_same_line_rows_agree(result.groups)
-  claim if result.faults.is_empty() { result.groups.size > 0 and do_all_have_rows(result.groups) }
+  claim if result.faults.is_empty() { do_all_have_rows(result.groups) }
 
   // The groups are gathered from all of the file's lines.
   claim before lines.read(bytes, _) { bytes == file }
@@ -93,6 +95,16 @@ fn check_syntax(file: [u8]) -> Checked {
   var found = List<Fault>()
   gathered = gathering.gather(lines.read(file, edit found), edit found)
   Checked { groups: gathered, faults: found }
+}
+
+// A LOCA group with no rows has a fault in its syntax instead.
+fn check_has_boreholes(groups: Groups) -> List<Fault> {
+  claim result.is_empty() == groups.has("LOCA")
+  claim every fault in result { fault.line is none }
+
+  if groups.has(borehole_group) { return [] }
+  message = if groups.is_empty() { "it has no groups" } else { "it has no {borehole_group} group" }
+  [Fault { line: none, message }]
 }
 
 // The terms that the claims use.

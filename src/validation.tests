@@ -5,7 +5,7 @@ import ./runs { expect_run, not_checked }
 
 test "a file with no borehole is told why, once" {
   rules = "group LOCA\nkey LOCA_ID"
-  expect faults_in(each("", "\n\n"), rules) == ["file: it has no groups"]
+  expect faults_in(each("", "\n", "\n\n"), rules) == ["file: it has no groups"]
   expect faults_in(header("LOCA", "LOCA_ID"), rules) == ["line 1: the group has no DATA line"]
   expect faults_in("DATA|BH1", rules) == [
     "file: it has no LOCA group",
