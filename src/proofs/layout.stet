@@ -85,6 +85,7 @@ proof fn every_row_has_a_section(
     }
   }
 
+  // A row is under one of the keys, or under none, and each of those has a section.
   keys_stand_for_rows(boreholes, borehole_rows, headings)
   prove every row: Row {
     any section in sections {
