@@ -48,12 +48,14 @@ pub fn arrange(checked: Checked, dictionary: Dictionary) -> List<Section> {
 
   boreholes = find_boreholes(checked.groups, dictionary)
   splits = split_groups(checked, dictionary, boreholes)
-  sections = section_keys(boreholes).map(borehole => Section {
-    borehole,
-    listings: splits.map(split => {
+  var sections = List<Section>()
+  for borehole in section_keys(boreholes) {
+    listings = splits.map(split => {
       listing_of(split.group, split.by_borehole.get(borehole) else [], dictionary)
-    }),
-  })
+    })
+
+    sections.push(Section { borehole, listings })
+  }
 
   proof every_row_has_a_section(sections, boreholes, borehole_rows, headings)
   proof listings_are_right(sections, splits, checked, headings)
